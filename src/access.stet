@@ -1,0 +1,63 @@
+// Who is calling, and what they may change. A statement takes each table from one of these
+// functions, and one that can write asks for the caller whose job that is.
+
+import json { Json }
+import keys
+import sql { Row }
+import server/auth
+import server/http { Staff }
+import server/row_ids
+import server/tables
+
+// ## Callers
+
+// The library knows a role by its position, and its staff are those from `planner` on.
+pub type Role = dock | mechanic | surveyor | driver | planner
+pub Role is Json
+pub Role is Row
+
+pub type Planner = Staff<Text>
+
+// The first migration adds this account, which is a planner.
+const admin_id: Str = "1"
+
+data TokenOwner is Row { id: Int, role: Role }
+
+// The admin's token is a setting. Every other is stored, as its hash.
+pub fn sign_in(request: http.SignInRequest, admin_token: keys.Key) -> auth.SignIn<Text> {
+  proof = auth.verify_key("ADMIN_TOKEN", request.bearer(), admin_token) catch e {
+    return auth.key_unavailable(e)
+  }
+
+  if proof is not none {
+    return auth.by_proof_lookup(proof, _ => :found(copy admin_id, Int(Role.planner)))
+  }
+
+  auth.by_hash(request.bearer(), hash => {
+    owner = Accounts.whole().find_by_token<TokenOwner>("token_hash", hash) else return :unknown
+    :found("{owner.id}", Int(owner.role))
+  })
+}
+
+// ## Tables
+
+pub type Accounts {}
+
+Accounts is tables.OfMember {
+  name = "account"
+  member_column = "id"
+}
+
+pub fn accounts_for(planner: Planner) -> sql.Writable<Accounts, sql.Everyone> {
+  Accounts.whole().for_staff(planner)
+}
+
+pub type Stations {}
+Stations is tables.Shared { name = "station" }
+
+pub Stations is row_ids.Table {
+  Key = Int
+  fn column() -> row_ids.Column { Stations.whole().ids_in("id") }
+}
+
+pub fn stations_for(_: Planner) -> sql.Writable<Stations, sql.Everyone> { Stations.rows() }
