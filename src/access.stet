@@ -60,4 +60,10 @@ pub Stations is row_ids.Table {
   fn column() -> row_ids.Column { Stations.whole().ids_in("id") }
 }
 
+pub fn stations() -> sql.Rows<Stations> { Stations.rows().read_only() }
 pub fn stations_for(_: Planner) -> sql.Writable<Stations, sql.Everyone> { Stations.rows() }
+
+pub type Bicycles {}
+Bicycles is tables.Shared { name = "bicycle" }
+
+pub fn bicycles() -> sql.Rows<Bicycles> { Bicycles.rows().read_only() }

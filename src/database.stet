@@ -1,6 +1,7 @@
 // The tables.
 import server/db
 import server/idempotency_sql
+import server/owned
 
 pub type Migrations {}
 
@@ -30,5 +31,18 @@ pub Migrations is db.Schema {
           docks bigint not null check (docks between 0 and 500))
         """,
     ),
+    db.step(
+      "create_bicycle",
+      """
+        create table bicycle (
+          number bigint primary key,
+          is_broken boolean not null default false,
+          station_id bigint references station);
+        create index bicycle_by_station on bicycle (station_id)
+        """,
+    ),
   ]
 }
+
+// Reads a list's `after` and `limit` from the query string.
+pub type Paging = owned.Wanted<100>

@@ -30,7 +30,7 @@ pub fn hire(role: Role) -> TestClient {
   with_token(role.name, planner().post("/accounts/{id}/token", "").text_at("token"))
 }
 
-pub fn add_station(name: Str, docks: Int) -> Int {
+pub fn new_station(name: Str, docks: Int) -> Int {
   body = json.object().put("name", name).put("docks", docks).finish()
   planner().post("/stations", body).int_at("id")
 }

@@ -1,27 +1,100 @@
-// The routes for stations.
+// Stations, and what's in their docks now.
 import error
 import json { Json }
 import sql { Row }
-import server/db { Tx }
-import server/http { Created }
+import server/db { Page, Tx }
+import server/http { Created, SignedIn }
 import server/row_ids { Id }
 import server/verbs { Verbs }
 import ./access { Planner, Stations }
+import ./database { Paging }
+import ./stock { Docks, Stock }
 
-pub fn add_routes(edit router: http.Router<Text>) { router.change("POST /stations", add_station) }
+pub fn add_routes(edit router: http.Router<Text>) {
+  router.query("GET /stations", list_stations)
+  router.query("GET /stations/:id", show_station)
+  router.change("POST /stations", add_station)
+  router.change("PATCH /stations/:id", change_station)
+}
 
-type Name = Text where 1 <= it.char_count() <= 100
-type Docks = Int where 0 <= it <= 500
+pub type Name = Text where 1 <= it.char_count() <= 100
+
+// A station, with counts of the bicycles that were last reported there.
+pub data Station is Row { id: Int, name: Name, docks: Docks, working: Size, broken: Size }
+
+pub fn Station.stock(self) -> Stock { stock.fill(@docks, @working, @broken) }
+
+pub fn rows() -> sql.Rows<Station> {
+  """
+    select station.id, station.name, station.docks, docked.working, docked.broken
+    from {access.stations()}, lateral (
+      select count(*) filter (where not bicycle.is_broken) as working,
+        count(*) filter (where bicycle.is_broken) as broken
+      from {access.bicycles()} where bicycle.station_id = station.id) docked
+    """
+}
+
+pub fn find(edit tx: Tx, id: Int) -> Station { error.found(tx.find<Station>(rows(), id)) }
+
+data StationView is Json {
+  id: Id<Stations>,
+  name: Text,
+  docks: Int,
+  available: Int,
+  broken: Int,
+  free_docks: Int,
+  excess: Int,  // bicycles on record that there's no dock for
+}
+
+fn Station.view(self) -> StationView {
+  Stock { available, broken, free } = @stock()
+  StationView {
+    id: Id<Stations>(@id),
+    name: @name,
+    docks: @docks,
+    available,
+    broken,
+    free_docks: free,
+    excess: @working + @broken - available - broken,
+  }
+}
+
+fn list_stations(_: SignedIn<Text>, edit tx: Tx, paging: Paging) -> Page<StationView> {
+  page = tx.page<Station>(rows(), "id", paging.page())
+  Page { items: page.items.map(station => station.view()), next: page.next }
+}
+
+fn show_station(_: SignedIn<Text>, edit tx: Tx, id: Int) -> StationView { find(edit tx, id).view() }
 
 data Details is Json { name: Name, docks: Docks }
-data Station is Json, Row { id: Id<Stations>, name: Text, docks: Docks }
 
-fn add_station(planner: Planner, edit tx: Tx, new: Details) -> Created<Station> {
-  Created(
-    tx.execute_one<Station>("""
-      insert into {access.stations_for(planner)} (name, docks) values ({new.name}, {new.docks})
-      on conflict (name) do nothing returning *
-      """)
-      else fail error.conflict("another station has that name", code: "name_taken")
+fn add_station(planner: Planner, edit tx: Tx, new: Details) -> Created<StationView> {
+  id = tx.execute_one<Int>("""
+    insert into {access.stations_for(planner)} (name, docks) values ({new.name}, {new.docks})
+    on conflict (name) do nothing returning id
+    """)
+    else fail name_taken()
+  Created(find(edit tx, id).view())
+}
+
+fn change_station(
+  planner: Planner,
+  edit tx: Tx,
+  id: Int,
+  patch: http.Patch<Details>,
+) -> StationView {
+  station = find(edit tx, id)
+  new = patch.applied_to(Details { name: station.name, docks: station.docks })
+  namesake =
+    tx.one<Int>("select id from {access.stations()} where name = {new.name} and id <> {id}")
+  if namesake is not none { fail name_taken() }
+
+  tx.must_change(
+    "update {access.stations_for(planner)} set name = {new.name}, docks = {new.docks} where id = {id}"
   )
+  find(edit tx, id).view()
+}
+
+fn name_taken() -> error.Error {
+  error.conflict("another station has that name", code: "name_taken")
 }
