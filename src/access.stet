@@ -1,13 +1,15 @@
 // Who is calling, and what they may change. A statement takes each table from one of these
 // functions, and one that can write asks for the caller whose job that is.
 
+import error
 import json { Json }
 import keys
 import sql { Row }
 import server/auth
-import server/http { Staff }
+import server/http { SignedIn, Staff }
 import server/row_ids
 import server/tables
+import server/verbs
 
 // ## Callers
 
@@ -17,6 +19,25 @@ pub Role is Json
 pub Role is Row
 
 pub type Planner = Staff<Text>
+
+// A planner may do any job. Everyone else may only do their own.
+fn may_act_as(role: Int, jobs: [Role]) -> Bool {
+  role == Int(Role.planner) or jobs.any(job => role == Int(job))
+}
+
+fn refused_roles(jobs: [Role]) -> List<Str> {
+  Role.all.filter(role => not may_act_as(Int(role), jobs)).map(role => role.name)
+}
+
+pub check Dock {}
+
+pub Dock is verbs.Caller<Text> {
+  checks = refused_roles([:dock])
+  fn admit(take by: SignedIn<Text>, _: (), edit _tx: verbs.NoDatabase) -> Dock {
+    if not may_act_as(by.role, [:dock]) { fail error.forbidden() }
+    Dock {}
+  }
+}
 
 // The first migration adds this account, which is a planner.
 const admin_id: Str = "1"
@@ -67,3 +88,18 @@ pub type Bicycles {}
 Bicycles is tables.Shared { name = "bicycle" }
 
 pub fn bicycles() -> sql.Rows<Bicycles> { Bicycles.rows().read_only() }
+
+pub type Movements {}
+Movements is tables.Shared { name = "movement" }
+
+pub fn movements() -> sql.Rows<Movements> { Movements.rows().read_only() }
+
+// The right to add movements, and to put their bicycles where those leave them.
+pub data Ledger {
+  movements: sql.Writable<Movements, sql.Everyone>,
+  bicycles: sql.Writable<Bicycles, sql.Everyone>,
+}
+
+pub fn Dock.ledger(self) -> Ledger {
+  Ledger { movements: Movements.rows(), bicycles: Bicycles.rows() }
+}

@@ -41,6 +41,19 @@ pub Migrations is db.Schema {
         create index bicycle_by_station on bicycle (station_id)
         """,
     ),
+    db.step(
+      "create_movement",
+      """
+        create table movement (
+          bicycle bigint not null references bicycle,
+          at timestamptz not null,
+          kind text not null,
+          station_id bigint references station,
+          docked_at bigint generated always as
+            (case when kind in ('return', 'drop_off') then station_id end) stored);
+        create unique index reported_once on movement (bicycle, at, kind, coalesce(station_id, 0))
+        """,
+    ),
   ]
 }
 

@@ -3,7 +3,7 @@
 import json
 import keys { FakeKeys }
 import server/db { Schema }
-import server/scenarios { TestClient, as_user }
+import server/scenarios { Reply, TestClient, as_user }
 import server/test_db
 import ./access { Role }
 import ./database
@@ -33,4 +33,24 @@ pub fn hire(role: Role) -> TestClient {
 pub fn new_station(name: Str, docks: Int) -> Int {
   body = json.object().put("name", name).put("docks", docks).finish()
   planner().post("/stations", body).int_at("id")
+}
+
+// `at` is in UTC, as in "2027-03-01T08:00".
+pub fn ride(station_id: Int, bicycle: Int, kind: Str, at: Str) -> Text {
+  json.object()
+    .put("station_id", station_id)
+    .put("bicycle", bicycle)
+    .put("kind", kind)
+    .put("at", "{at}:00Z")
+    .finish()
+}
+
+pub fn report_rides(dock: TestClient, reports: [Text]) -> Reply {
+  dock.post("/rides", `{"reports":[` + reports.join(",") + "]}")
+}
+
+// A station's available bicycles, broken bicycles and free docks.
+pub fn stock_of(station_id: Int) -> (Int, Int, Int) {
+  station = planner().get("/stations/{station_id}")
+  (station.int_at("available"), station.int_at("broken"), station.int_at("free_docks"))
 }

@@ -36,6 +36,14 @@ pub fn rows() -> sql.Rows<Station> {
 
 pub fn find(edit tx: Tx, id: Int) -> Station { error.found(tx.find<Station>(rows(), id)) }
 
+// Refuses a request whose body names a station that doesn't exist.
+pub fn check_known(edit tx: Tx, ids: [Int]) {
+  known = Set.of(tx.all<Int>("select id from {access.stations()} where id = any({ids})"))
+  if ids.first_where(id => not known.has(id)) is some(id) {
+    fail error.bad_request("there's no station {id}", code: "unknown_station")
+  }
+}
+
 data StationView is Json {
   id: Id<Stations>,
   name: Text,

@@ -1,0 +1,54 @@
+// The record of every time that a bicycle left a place or came to one. A bicycle is wherever its
+// latest movement left it, so reports may come late, twice or in any order, and one that's lost is
+// made good by the bicycle's next.
+import error
+import json { Json }
+import sql { Row }
+import server/db { Tx }
+import ./access { Ledger }
+import ./stations
+
+// The number that's painted on a bicycle. JavaScript reads up to 15 digits exactly.
+pub type BicycleNumber = Int where 1 <= it <= 999_999_999_999_999
+
+pub type Kind = departure | ride_end
+pub Kind is Row { ride_end as "return" }
+
+pub data Movement is Row { bicycle: BicycleNumber, at: Moment, kind: Kind, station_id: Int? }
+
+pub data Recorded is Json { recorded: Int, repeats: Int }
+
+// How far a reporter's clock may be ahead of the server's.
+const clock_tolerance = 5m
+
+// A report from the future would outrank the true ones until its time came.
+pub fn check_has_happened(at: Moment) {
+  if at > Clock.now() + clock_tolerance {
+    fail error.bad_request("{at} is in the future", code: "in_the_future")
+  }
+}
+
+data NewBicycle is Row { number: Int }
+
+pub fn record(edit tx: Tx, ledger: Ledger, movements: [Movement]) -> Recorded {
+  for movement in movements { check_has_happened(movement.at) }
+  stations.check_known(edit tx, movements.filter_map(movement => movement.station_id))
+
+  // Rows are added in order, so that two requests that share bicycles don't deadlock.
+  in_order = movements.sorted_by(movement => (movement.bicycle, movement.at))
+  var numbers = in_order.map(movement => Int(movement.bicycle))
+  numbers.dedup()
+
+  _ = tx.insert_all(ledger.bicycles, numbers.map(number => NewBicycle { number }), "do nothing")
+  recorded = tx.insert_all(ledger.movements, in_order, "do nothing")
+
+  // Between movements at the same instant, one that docks the bicycle wins.
+  tx.execute("""
+    update {ledger.bicycles} set station_id = (
+      select movement.docked_at from {access.movements()} where movement.bicycle = bicycle.number
+      order by movement.at desc, movement.docked_at desc nulls last limit 1)
+    where number = any({numbers})
+    """)
+
+  Recorded { recorded, repeats: movements.size - recorded }
+}
