@@ -39,6 +39,16 @@ pub Dock is verbs.Caller<Text> {
   }
 }
 
+pub check Mechanic {}
+
+pub Mechanic is verbs.Caller<Text> {
+  checks = refused_roles([:mechanic])
+  fn admit(take by: SignedIn<Text>, _: (), edit _tx: verbs.NoDatabase) -> Mechanic {
+    if not may_act_as(by.role, [:mechanic]) { fail error.forbidden() }
+    Mechanic {}
+  }
+}
+
 // The first migration adds this account, which is a planner.
 const admin_id: Str = "1"
 
@@ -88,6 +98,7 @@ pub type Bicycles {}
 Bicycles is tables.Shared { name = "bicycle" }
 
 pub fn bicycles() -> sql.Rows<Bicycles> { Bicycles.rows().read_only() }
+pub fn bicycles_for(_: Mechanic) -> sql.Writable<Bicycles, sql.Everyone> { Bicycles.rows() }
 
 pub type Movements {}
 Movements is tables.Shared { name = "movement" }

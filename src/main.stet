@@ -10,6 +10,7 @@ import server/db { Db, Tx }
 import server/http
 import ./access { Role }
 import ./accounts
+import ./bicycles
 import ./database
 import ./rides
 import ./stations
@@ -18,6 +19,7 @@ fn add_routes(edit router: http.Router<Text>) {
   accounts.add_routes(edit router)
   stations.add_routes(edit router)
   rides.add_routes(edit router)
+  bicycles.add_routes(edit router)
   router.health("/healthz", () => true)
 }
 

@@ -54,3 +54,7 @@ pub fn stock_of(station_id: Int) -> (Int, Int, Int) {
   station = planner().get("/stations/{station_id}")
   (station.int_at("available"), station.int_at("broken"), station.int_at("free_docks"))
 }
+
+pub fn mark(mechanic: TestClient, bicycle: Int, is_broken: Bool) -> Reply {
+  mechanic.put("/bicycles/{bicycle}/condition", json.object().put("is_broken", is_broken).finish())
+}

@@ -1,0 +1,49 @@
+// Where each bicycle is, and whether it's broken.
+import error
+import json { Json }
+import sql { Row }
+import server/db { Page, Tx }
+import server/http { SignedIn }
+import server/row
+import server/verbs { Verbs }
+import ./access { Mechanic }
+import ./database { Paging }
+import ./movements { BicycleNumber }
+
+pub fn add_routes(edit router: http.Router<Text>) {
+  router.read("GET /bicycles", list_bicycles)
+  router.read("GET /bicycles/:number", show_bicycle)
+  router.change("PUT /bicycles/:number/condition", set_condition)
+}
+
+data Bicycle is Row { number: Int, is_broken: Bool, station_id: Int? }
+Bicycle is Json { writes_null = true }
+
+data Filter is http.Query { station_id: Int? = none, is_broken: Bool? = none }
+
+fn list_bicycles(_: SignedIn<Text>, filter: Filter, paging: Paging) -> Page<Bicycle> {
+  var rows = access.bicycles()
+  if filter.station_id is some(id) { rows = rows.where("station_id = {id}") }
+  if filter.is_broken is some(is_broken) { rows = rows.where("is_broken = {is_broken}") }
+  db.page<Bicycle>(rows, "number", paging.page())
+}
+
+fn show_bicycle(_: SignedIn<Text>, number: Int) -> Bicycle {
+  error.found(db.one<Bicycle>("select * from {access.bicycles()} where number = {number}"))
+}
+
+data Condition is Json { is_broken: Bool }
+
+// A bicycle that no report has named yet can be marked too, so that it's known to be broken when
+// one does.
+fn set_condition(
+  mechanic: Mechanic,
+  edit tx: Tx,
+  number: BicycleNumber,
+  new: Condition,
+) -> Bicycle {
+  row.required(tx.execute_one<Bicycle>("""
+    insert into {access.bicycles_for(mechanic)} (number, is_broken) values ({number}, {new.is_broken})
+    on conflict (number) do update set is_broken = excluded.is_broken returning *
+    """))
+}
