@@ -49,6 +49,17 @@ pub Mechanic is verbs.Caller<Text> {
   }
 }
 
+// Someone who works from a van.
+pub check Crew {}
+
+pub Crew is verbs.Caller<Text> {
+  checks = refused_roles([:driver, :mechanic])
+  fn admit(take by: SignedIn<Text>, _: (), edit _tx: verbs.NoDatabase) -> Crew {
+    if not may_act_as(by.role, [:driver, :mechanic]) { fail error.forbidden() }
+    Crew {}
+  }
+}
+
 // The first migration adds this account, which is a planner.
 const admin_id: Str = "1"
 
@@ -111,6 +122,20 @@ pub data Ledger {
   bicycles: sql.Writable<Bicycles, sql.Everyone>,
 }
 
-pub fn Dock.ledger(self) -> Ledger {
+fn ledger() -> Ledger {
   Ledger { movements: Movements.rows(), bicycles: Bicycles.rows() }
 }
+
+pub fn ledger_for_rides(_: Dock) -> Ledger { ledger() }
+pub fn ledger_for_van_moves(_: Crew) -> Ledger { ledger() }
+
+pub type Vans {}
+Vans is tables.Shared { name = "van" }
+
+pub Vans is row_ids.Table {
+  Key = Int
+  fn column() -> row_ids.Column { Vans.whole().ids_in("id") }
+}
+
+pub fn vans() -> sql.Rows<Vans> { Vans.rows().read_only() }
+pub fn vans_for(_: Planner) -> sql.Writable<Vans, sql.Everyone> { Vans.rows() }

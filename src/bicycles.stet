@@ -16,14 +16,15 @@ pub fn add_routes(edit router: http.Router<Text>) {
   router.change("PUT /bicycles/:number/condition", set_condition)
 }
 
-data Bicycle is Row { number: Int, is_broken: Bool, station_id: Int? }
+data Bicycle is Row { number: Int, is_broken: Bool, station_id: Int?, van_id: Int? }
 Bicycle is Json { writes_null = true }
 
-data Filter is http.Query { station_id: Int? = none, is_broken: Bool? = none }
+data Filter is http.Query { station_id: Int? = none, van_id: Int? = none, is_broken: Bool? = none }
 
 fn list_bicycles(_: SignedIn<Text>, filter: Filter, paging: Paging) -> Page<Bicycle> {
   var rows = access.bicycles()
   if filter.station_id is some(id) { rows = rows.where("station_id = {id}") }
+  if filter.van_id is some(id) { rows = rows.where("van_id = {id}") }
   if filter.is_broken is some(is_broken) { rows = rows.where("is_broken = {is_broken}") }
   db.page<Bicycle>(rows, "number", paging.page())
 }

@@ -54,6 +54,28 @@ pub Migrations is db.Schema {
         create unique index reported_once on movement (bicycle, at, kind, coalesce(station_id, 0))
         """,
     ),
+    db.step(
+      "create_van",
+      """
+        create table van (
+          id bigserial primary key,
+          name text not null unique,
+          capacity bigint not null check (capacity between 1 and 200));
+        alter table bicycle
+          add van_id bigint references van,
+          add constraint in_one_place check (station_id is null or van_id is null);
+        create index bicycle_by_van on bicycle (van_id);
+        alter table movement
+          add van_id bigint references van,
+          add loaded_on bigint generated always as (case when kind = 'pickup' then van_id end) stored,
+          add constraint ride_or_van_move check (
+            kind in ('departure', 'return') and station_id is not null and van_id is null
+            or kind in ('pickup', 'drop_off') and van_id is not null);
+        drop index reported_once;
+        create unique index reported_once
+          on movement (bicycle, at, kind, coalesce(station_id, 0), coalesce(van_id, 0))
+        """,
+    ),
   ]
 }
 

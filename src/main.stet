@@ -14,12 +14,14 @@ import ./bicycles
 import ./database
 import ./rides
 import ./stations
+import ./vans
 
 fn add_routes(edit router: http.Router<Text>) {
   accounts.add_routes(edit router)
   stations.add_routes(edit router)
   rides.add_routes(edit router)
   bicycles.add_routes(edit router)
+  vans.add_routes(edit router)
   router.health("/healthz", () => true)
 }
 

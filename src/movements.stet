@@ -11,10 +11,16 @@ import ./stations
 // The number that's painted on a bicycle. JavaScript reads up to 15 digits exactly.
 pub type BicycleNumber = Int where 1 <= it <= 999_999_999_999_999
 
-pub type Kind = departure | ride_end
+pub type Kind = departure | ride_end | pickup | drop_off
 pub Kind is Row { ride_end as "return" }
 
-pub data Movement is Row { bicycle: BicycleNumber, at: Moment, kind: Kind, station_id: Int? }
+pub data Movement is Row {
+  bicycle: BicycleNumber,
+  at: Moment,
+  kind: Kind,
+  station_id: Int?,  // none for a van move at a depot or a workshop
+  van_id: Int?,      // none for a ride
+}
 
 pub data Recorded is Json { recorded: Int, repeats: Int }
 
@@ -42,11 +48,14 @@ pub fn record(edit tx: Tx, ledger: Ledger, movements: [Movement]) -> Recorded {
   _ = tx.insert_all(ledger.bicycles, numbers.map(number => NewBicycle { number }), "do nothing")
   recorded = tx.insert_all(ledger.movements, in_order, "do nothing")
 
-  // Between movements at the same instant, one that docks the bicycle wins.
+  // Between movements at the same instant, one that docks the bicycle wins, and then one that loads
+  // it.
   tx.execute("""
-    update {ledger.bicycles} set station_id = (
-      select movement.docked_at from {access.movements()} where movement.bicycle = bicycle.number
-      order by movement.at desc, movement.docked_at desc nulls last limit 1)
+    update {ledger.bicycles} set (station_id, van_id) = (
+      select movement.docked_at, movement.loaded_on
+      from {access.movements()} where movement.bicycle = bicycle.number
+      order by movement.at desc, movement.docked_at desc nulls last, movement.loaded_on desc nulls last
+      limit 1)
     where number = any({numbers})
     """)
 

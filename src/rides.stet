@@ -23,9 +23,13 @@ fn Report.movement(self) -> Movement {
     :ride_end => :ride_end
   }
 
-  Movement { bicycle: @bicycle, at: @at, kind, station_id: @station_id }
+  Movement { bicycle: @bicycle, at: @at, kind, station_id: @station_id, van_id: none }
 }
 
 fn report(dock: Dock, edit tx: Tx, batch: Batch) -> Recorded {
-  movements.record(edit tx, dock.ledger(), batch.reports.map(each => each.movement()))
+  movements.record(
+    edit tx,
+    access.ledger_for_rides(dock),
+    batch.reports.map(each => each.movement()),
+  )
 }

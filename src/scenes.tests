@@ -58,3 +58,25 @@ pub fn stock_of(station_id: Int) -> (Int, Int, Int) {
 pub fn mark(mechanic: TestClient, bicycle: Int, is_broken: Bool) -> Reply {
   mechanic.put("/bicycles/{bicycle}/condition", json.object().put("is_broken", is_broken).finish())
 }
+
+pub fn new_van(name: Str, capacity: Int) -> Int {
+  body = json.object().put("name", name).put("capacity", capacity).finish()
+  planner().post("/vans", body).int_at("id")
+}
+
+// With no station, the move is at the depot.
+pub fn move_van(
+  driver: TestClient,
+  van_id: Int,
+  station_id: Int?,
+  at: Str,
+  picked_up: List<Int> = [],
+  dropped_off: List<Int> = [],
+) -> Reply {
+  body = json.object()
+    .put("station_id", station_id)
+    .put("at", "{at}:00Z")
+    .put("picked_up", picked_up)
+    .put("dropped_off", dropped_off)
+  driver.post("/vans/{van_id}/moves", body.finish())
+}
