@@ -60,6 +60,16 @@ pub Crew is verbs.Caller<Text> {
   }
 }
 
+pub check Surveyor {}
+
+pub Surveyor is verbs.Caller<Text> {
+  checks = refused_roles([:surveyor])
+  fn admit(take by: SignedIn<Text>, _: (), edit _tx: verbs.NoDatabase) -> Surveyor {
+    if not may_act_as(by.role, [:surveyor]) { fail error.forbidden() }
+    Surveyor {}
+  }
+}
+
 // The first migration adds this account, which is a planner.
 const admin_id: Str = "1"
 
@@ -139,3 +149,9 @@ pub Vans is row_ids.Table {
 
 pub fn vans() -> sql.Rows<Vans> { Vans.rows().read_only() }
 pub fn vans_for(_: Planner) -> sql.Writable<Vans, sql.Everyone> { Vans.rows() }
+
+pub type Counts {}
+Counts is tables.Shared { name = "turned_away" }
+
+pub fn counts() -> sql.Rows<Counts> { Counts.rows().read_only() }
+pub fn counts_for(_: Surveyor) -> sql.Writable<Counts, sql.Everyone> { Counts.rows() }

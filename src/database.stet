@@ -76,6 +76,17 @@ pub Migrations is db.Schema {
           on movement (bicycle, at, kind, coalesce(station_id, 0), coalesce(van_id, 0))
         """,
     ),
+    db.step(
+      "create_turned_away",
+      """
+        create table turned_away (
+          station_id bigint not null references station,
+          at timestamptz not null,
+          wanted text not null check (wanted in ('bicycle', 'dock')),
+          people bigint not null check (people between 0 and 10000),
+          primary key (station_id, at, wanted))
+        """,
+    ),
   ]
 }
 

@@ -14,6 +14,7 @@ import ./bicycles
 import ./database
 import ./rides
 import ./stations
+import ./surveys
 import ./vans
 
 fn add_routes(edit router: http.Router<Text>) {
@@ -22,6 +23,7 @@ fn add_routes(edit router: http.Router<Text>) {
   rides.add_routes(edit router)
   bicycles.add_routes(edit router)
   vans.add_routes(edit router)
+  surveys.add_routes(edit router)
   router.health("/healthz", () => true)
 }
 

@@ -80,3 +80,14 @@ pub fn move_van(
     .put("dropped_off", dropped_off)
   driver.post("/vans/{van_id}/moves", body.finish())
 }
+
+pub fn count_turned_away(
+  surveyor: TestClient,
+  station_id: Int,
+  at: Str,
+  wanted: Str,
+  people: Int,
+) -> Reply {
+  body = json.object().put("at", "{at}:00Z").put("wanted", wanted).put("people", people)
+  surveyor.post("/stations/{station_id}/turned-away", body.finish())
+}

@@ -36,6 +36,11 @@ pub fn rows() -> sql.Rows<Station> {
 
 pub fn find(edit tx: Tx, id: Int) -> Station { error.found(tx.find<Station>(rows(), id)) }
 
+// Unlike `find`, this doesn't read the stock, so it doesn't conflict with reports of rides.
+pub fn check_exists(edit tx: Tx, id: Int) {
+  _ = error.found(tx.one<Int>("select id from {access.stations()} where id = {id}"))
+}
+
 // Refuses a request whose body names a station that doesn't exist.
 pub fn check_known(edit tx: Tx, ids: [Int]) {
   known = Set.of(tx.all<Int>("select id from {access.stations()} where id = any({ids})"))
