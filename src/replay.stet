@@ -1,0 +1,146 @@
+// Replays past days at each possible starting level, and picks a station's target.
+//
+// A station's `room` is its docks that have no broken bicycle in them, and its `level` is how many
+// working bicycles it has.
+import ./demand { Day, Visit }
+import ./stock { Docks, Stock }
+
+// ## What a replay means
+
+// How many of a visit's people get what they came for.
+spec fn served(room: Int, level: Int, visit: Visit) -> Int {
+  min(visit.people, if visit.wanted is :bicycle { level } else { room - level })
+}
+
+spec fn level_after(room: Int, start: Int, visits: [Visit]) -> Int {
+  claim if 0 <= start <= room { 0 <= result <= room }
+
+  last = visits.last() else return start
+  level = level_after(room, start, visits[..visits.size - 1])
+  if last.wanted is :bicycle {
+    level - served(room, level, last)
+  } else {
+    level + served(room, level, last)
+  }
+}
+
+spec fn turned_away(room: Int, start: Int, visits: [Visit]) -> Int {
+  claim result >= 0
+
+  last = visits.last() else return 0
+  earlier = visits[..visits.size - 1]
+  turned_away(room, start, earlier)
+    + last.people
+    - served(room, level_after(room, start, earlier), last)
+}
+
+// Each day begins again at `start`.
+pub spec fn failures_over(days: [Day], room: Int, start: Int) -> Int {
+  claim result >= 0
+
+  last = days.last() else return 0
+  failures_over(days[..days.size - 1], room, start) + turned_away(room, start, last)
+}
+
+// ## The replay
+
+fn replay_day(room: Size, start: Size, visits: [Visit]) -> Int {
+  require start <= room
+  claim result == turned_away(room, start, visits)
+
+  var level: Int = start, failures = 0
+  for at, visit in visits {
+    invariant level == level_after(room, start, visits[..at])
+    invariant failures == turned_away(room, start, visits[..at])
+
+    level += if visit.wanted is :bicycle { -visit.people } else { visit.people }
+    if level < 0 {
+      failures -= level
+      level = 0
+    } else if level > room {
+      failures += level - room
+      level = room
+    }
+  }
+
+  failures
+}
+
+fn replay_days(room: Size, start: Size, days: [Day]) -> Int {
+  require start <= room
+  claim result == failures_over(days, room, start)
+
+  var failures = 0
+  for at, day in days {
+    invariant failures == failures_over(days[..at], room, start)
+
+    failures += replay_day(room, start, day)
+  }
+
+  failures
+}
+
+// The failures at each starting level, from empty to full.
+pub fn failures_by_level(room: Size, days: [Day]) -> List<Int> {
+  claim result.size == room + 1
+  claim every start in 0..=room { result[start] == failures_over(days, room, start) }
+
+  List.filled_by(room + 1, start => replay_days(room, start, days))
+}
+
+// ## The target
+
+// What the replay says about a station that has `available` bicycles now.
+pub data Outlook { available: Size, target: Size, failures: List<Int> }
+  where available < failures.size and target < failures.size
+
+pub fn outlook(stock: Stock, days: [Day]) -> Outlook {
+  spec room = stock.available + stock.free
+
+  // The levels that are tried are all those that fit beside the broken bicycles.
+  claim result.available == stock.available and result.failures.size == room + 1
+  claim every level in 0..=room { result.failures[level] == failures_over(days, room, level) }
+
+  // No level has fewer failures than the target, and none with as few takes less moving.
+  claim every level in 0..=room {
+    failures_over(days, room, result.target) <= failures_over(days, room, level)
+  }
+
+  claim every level in 0..=room {
+    if failures_over(days, room, level) == failures_over(days, room, result.target) {
+      (result.target - stock.available).abs() <= (level - stock.available).abs()
+    }
+  }
+
+  // Nobody is sent to move bicycles unless that saves a rider.
+  claim if result.target != stock.available {
+    result.failures[result.target] < result.failures[stock.available]
+  }
+
+  failures = failures_by_level(stock.available + stock.free, days)
+  Outlook { available: stock.available, target: best_level(failures, stock.available), failures }
+}
+
+fn best_level(failures: [Int], now: Size) -> Size {
+  require now < failures.size
+  claim result < failures.size
+  claim every level in 0..failures.size { is_no_worse(failures, now, result, level) }
+
+  var best = now
+  for level in 0..failures.size {
+    invariant best < failures.size
+    invariant every tried in 0..level { is_no_worse(failures, now, best, tried) }
+
+    if (failures[level], (level - now).abs()) < (failures[best], (best - now).abs()) {
+      best = level
+    }
+  }
+
+  best
+}
+
+spec fn is_no_worse(failures: [Int], now: Int, a: Int, b: Int) -> Bool {
+  require 0 <= a < failures.size and 0 <= b < failures.size
+
+  failures[a] < failures[b] or (failures[a] == failures[b] and (a - now).abs() <= (b - now).abs())
+}
