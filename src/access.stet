@@ -155,3 +155,9 @@ Counts is tables.Shared { name = "turned_away" }
 
 pub fn counts() -> sql.Rows<Counts> { Counts.rows().read_only() }
 pub fn counts_for(_: Surveyor) -> sql.Writable<Counts, sql.Everyone> { Counts.rows() }
+
+pub type Calendar {}
+Calendar is tables.Shared { name = "calendar" }
+
+pub fn calendar() -> sql.Rows<Calendar> { Calendar.rows().read_only() }
+pub fn calendar_for(_: Planner) -> sql.Writable<Calendar, sql.Everyone> { Calendar.rows() }

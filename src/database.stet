@@ -87,6 +87,14 @@ pub Migrations is db.Schema {
           primary key (station_id, at, wanted))
         """,
     ),
+    db.step(
+      "create_calendar",
+      """
+        create table calendar (
+          date date primary key,
+          kind text not null check (kind in ('working', 'rest')))
+        """,
+    ),
   ]
 }
 

@@ -5,12 +5,14 @@ import cores
 import keys
 import settings
 import system
+import tzdata
 import server/config
 import server/db { Db, Tx }
 import server/http
 import ./access { Role }
 import ./accounts
 import ./bicycles
+import ./calendar
 import ./database
 import ./rides
 import ./stations
@@ -24,6 +26,7 @@ fn add_routes(edit router: http.Router<Text>) {
   bicycles.add_routes(edit router)
   vans.add_routes(edit router)
   surveys.add_routes(edit router)
+  calendar.add_routes(edit router)
   router.health("/healthz", () => true)
 }
 
@@ -36,6 +39,11 @@ pub fn main() {
   if not keys.has_min_size(admin_token, 16) {
     fail config.invalid("ADMIN_TOKEN", "it's under 16 bytes, so it could be guessed")
   }
+
+  zone_name =
+    settings.text("CITY_TIME_ZONE") else fail config.invalid("CITY_TIME_ZONE", "it isn't set")
+  city_zone = tzdata.load(zone_name)
+    else fail config.invalid("CITY_TIME_ZONE", "it isn't a name like Europe/Paris")
 
   http_config = http.Config { max_body: 65_536, staff_role: Int(Role.planner) }
 
@@ -50,7 +58,7 @@ pub fn main() {
   // Up to four cores serve requests. They share what's created above, and the database's
   // connections.
   cores.each(config.core_count(port), _ => {
-    with Db = opened {
+    with Db = opened, settings.Given = settings.give(city_zone) {
       http.serve(
         host,
         port,

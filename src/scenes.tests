@@ -1,5 +1,5 @@
 // Helpers for the tests that run the real server beside an empty database, on a simulated network.
-// The clock starts on Monday 2027-03-01, just after 09:00 UTC.
+// The clock starts on Monday 2027-03-01, just after 09:00 UTC, and the city is an hour ahead.
 import json
 import keys { FakeKeys }
 import server/db { Schema }
@@ -16,7 +16,14 @@ pub fn server_keys() -> FakeKeys {
   FakeKeys.with_keys([("DATABASE_URL", "".bytes), ("ADMIN_TOKEN", admin_token.bytes)])
 }
 
-pub fn with_server(scene: fn()) { test_db.run(main.main, database.Migrations.steps, scene) }
+pub fn with_server(scene: fn()) {
+  test_db.run(
+    main.main,
+    database.Migrations.steps,
+    settings: ["CITY_TIME_ZONE=Europe/Paris"],
+    scene,
+  )
+}
 
 fn with_token(name: Str, token: Str) -> TestClient {
   as_user(name).with_header("authorization", "Bearer {token}")
