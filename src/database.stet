@@ -95,6 +95,12 @@ pub Migrations is db.Schema {
           kind text not null check (kind in ('working', 'rest')))
         """,
     ),
+    db.step(
+      "index_rides",
+      """
+        create index ride_by_station on movement (station_id, at) include (kind) where van_id is null
+        """,
+    ),
   ]
 }
 

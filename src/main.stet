@@ -17,6 +17,7 @@ import ./database
 import ./rides
 import ./stations
 import ./surveys
+import ./targets
 import ./vans
 
 fn add_routes(edit router: http.Router<Text>) {
@@ -27,6 +28,7 @@ fn add_routes(edit router: http.Router<Text>) {
   vans.add_routes(edit router)
   surveys.add_routes(edit router)
   calendar.add_routes(edit router)
+  targets.add_routes(edit router)
   router.health("/healthz", () => true)
 }
 

@@ -1,0 +1,115 @@
+import keys
+import server/scenarios { Reply, day, kill, start, wait }
+import ./scenes {
+  count_turned_away, mark, move_van, new_station, new_van, planner, report_rides, ride, with_server,
+}
+
+with scenarios, Keys, keys.KeyChecks = scenes.server_keys()
+
+fn target(station_id: Int, query: Str = "") -> Reply {
+  planner().get("/stations/{station_id}/target{query}")
+}
+
+fn want_bicycles(station_id: Int, at: Str, people: Int) {
+  expect count_turned_away(planner(), station_id, at, "bicycle", people).status() == 200
+}
+
+test "rides and people who were turned away are replayed in order, and van moves aren't" {
+  with_server(() => {
+    (quay, van) = (new_station("Quay", 5), new_van("Blue", 9))
+    _ = count_turned_away(planner(), quay, "2027-02-24T17:00", "dock", 4)
+    _ = report_rides(planner(), [ride(quay, 1, "return", "2027-02-24T16:00")])
+    want_bicycles(quay, "2027-02-24T07:30", 2)
+    _ = report_rides(planner(), [ride(quay, 2, "departure", "2027-02-24T07:00")])
+    _ = move_van(planner(), van, quay, "2027-02-24T12:00", picked_up: [7, 8, 9])
+
+    found = target(quay)
+    expect found.json_at("station.failures_by_level") == "[3,2,1,0,1,2]"
+    expect found.int_at("station.target") == 3 and found.int_at("station.riders") == 8
+    expect found.int_at("station.available") == 1 and found.int_at("station.failures_if_left") == 2
+    expect found.int_at("station.failures_at_target") == 0
+
+    // The broken bicycle is no use in the morning, and takes a dock that the evening needs.
+    _ = mark(planner(), 1, true)
+    expect target(quay).json_at("station.failures_by_level") == "[4,3,2,1,2]"
+    expect target(quay).int_at("station.available") == 0
+  })
+}
+
+test "only days of the same kind are replayed, and a holiday is a rest day" {
+  with_server(() => {
+    quay = new_station("Quay", 9)
+    want_bicycles(quay, "2027-02-24T07:00", 7)  // a Wednesday
+    want_bicycles(quay, "2027-02-25T07:00", 5)
+    want_bicycles(quay, "2027-02-27T12:00", 2)  // a Saturday
+    expect target(quay).text_at("morning.date") == "2027-03-02"
+    expect target(quay).int_at("morning.days_replayed.size") == 20
+    expect target(quay).int_at("station.target") == 7
+    expect target(quay, "?date=2027-03-07").int_at("station.target") == 2
+
+    _ = planner().put("/calendar/2027-03-02", `{"kind":"rest"}`)
+    expect target(quay).int_at("station.target") == 2
+
+    _ = planner().put("/calendar/2027-02-24", `{"kind":"rest"}`)
+    expect target(quay).int_at("station.target") == 7
+    expect target(quay, "?date=2027-03-03").int_at("station.target") == 5
+  })
+}
+
+// Five in the morning is 04:00 UTC. Each count is a power of two, so the sum says which were read.
+test "the replay covers the last 28 whole days, each from five in the morning" {
+  with_server(() => {
+    quay = new_station("Quay", 9)
+    want_bicycles(quay, "2027-02-01T03:59", 1)  // the Sunday before the first day
+    want_bicycles(quay, "2027-02-01T04:00", 2)
+    want_bicycles(quay, "2027-02-27T03:59", 4)  // still Friday
+    want_bicycles(quay, "2027-02-27T04:00", 8)
+    want_bicycles(quay, "2027-03-01T03:59", 16)  // still Sunday
+    want_bicycles(quay, "2027-03-01T04:00", 32)  // today
+    expect target(quay).int_at("station.riders") == 2 + 4
+    expect target(quay, "?date=2027-03-06").int_at("station.riders") == 8 + 16
+
+    kill()
+    wait(day)
+    start([])
+    expect target(quay).text_at("morning.date") == "2027-03-03"
+    expect target(quay).int_at("station.riders") == 4 + 32
+  })
+}
+
+test "a return and a departure at the same instant serve each other at an empty station" {
+  with_server(() => {
+    (quay, at) = (new_station("Quay", 1), "2027-02-24T07:00")
+    _ = report_rides(planner(), [ride(quay, 1, "departure", at), ride(quay, 2, "return", at)])
+    expect target(quay).json_at("station.failures_by_level") == "[0,1]"
+  })
+}
+
+test "every station has a target, and one with no history stays as it is" {
+  with_server(() => {
+    (quay, hill, van) = (new_station("Quay", 9), new_station("Hill", 9), new_van("Blue", 9))
+    want_bicycles(quay, "2027-02-24T07:00", 4)
+    _ = move_van(planner(), van, hill, "2027-03-01T02:00", dropped_off: [1, 2])
+
+    first = planner().get("/targets?limit=1")
+    expect first.int_at("items.size") == 1 and first.int_at("items.0.target") == 4
+    second = planner().get("/targets?after={first.text_at("next")}")
+    expect second.int_at("items.0.target") == 2 and second.int_at("items.0.riders") == 0
+  })
+}
+
+test "a target is for today or later, even if no day is comparable" {
+  with_server(() => {
+    quay = new_station("Quay", 9)
+    expect target(99).status() == 404
+    expect target(quay, "?date=2027-02-28").text_at("code") == "day_is_over"
+    expect target(quay, "?date=2027-03-01").status() == 200
+    expect target(quay, "?date=9999-12-31").status() == 200
+
+    for date in ["06", "07", "13", "14", "20", "21", "27", "28"] {
+      _ = planner().put("/calendar/2027-02-{date}", `{"kind":"working"}`)
+    }
+
+    expect target(quay, "?date=2027-03-06").json_at("morning.days_replayed") == "[]"
+  })
+}
