@@ -90,15 +90,15 @@ pub fn failures_by_level(room: Size, days: [Day]) -> List<Int> {
 
 // ## The target
 
-// What the replay says about a station that has `available` bicycles now.
-pub data Outlook { available: Size, target: Size, failures: List<Int> }
-  where available < failures.size and target < failures.size
+// What the replay says about a station. `failures` has an entry for each starting level.
+pub data Outlook { stock: Stock, target: Size, failures: List<Int> }
+  where failures.size == stock.room() + 1 and target <= stock.room()
 
 pub fn outlook(stock: Stock, days: [Day]) -> Outlook {
   spec room = stock.available + stock.free
 
   // The levels that are tried are all those that fit beside the broken bicycles.
-  claim result.available == stock.available and result.failures.size == room + 1
+  claim result.stock == stock and result.failures.size == room + 1
   claim every level in 0..=room { result.failures[level] == failures_over(days, room, level) }
 
   // No level has fewer failures than the target, and none with as few takes less moving.
@@ -117,8 +117,8 @@ pub fn outlook(stock: Stock, days: [Day]) -> Outlook {
     result.failures[result.target] < result.failures[stock.available]
   }
 
-  failures = failures_by_level(stock.available + stock.free, days)
-  Outlook { available: stock.available, target: best_level(failures, stock.available), failures }
+  failures = failures_by_level(stock.room(), days)
+  Outlook { stock, target: best_level(failures, stock.available), failures }
 }
 
 fn best_level(failures: [Int], now: Size) -> Size {

@@ -5,6 +5,9 @@ pub type Docks = Int where 0 <= it <= 500
 // Each dock is in exactly one of three states.
 pub data Stock { available: Docks, broken: Docks, free: Docks }
 
+// The most working bicycles that the station can hold beside its broken ones.
+pub fn Stock.room(self) -> Size { @available + @free }
+
 // Fits the bicycles that were last reported at a station into its docks. There can be too many
 // while a departure hasn't been reported yet, and then the station is full.
 pub fn fill(docks: Docks, working: Size, broken: Size) -> Stock {

@@ -38,7 +38,7 @@ fn target_of(edit tx: Tx, station: Station, morning: Morning) -> Target {
     broken: stock.broken,
     target: outlook.target,
     riders: past.sum(day => day.sum(visit => Int(visit.people))),
-    failures_if_left: outlook.failures[outlook.available],
+    failures_if_left: outlook.failures[stock.available],
     failures_at_target: outlook.failures[outlook.target],
     failures_by_level: outlook.failures,
   }

@@ -8,6 +8,7 @@ import server/row_ids { Id }
 import server/verbs { Verbs }
 import ./access { Crew, Planner, Vans }
 import ./database { Paging }
+import ./loading { Capacity }
 import ./movements { BicycleNumber, Movement, Recorded }
 import ./stations { Name }
 
@@ -18,8 +19,6 @@ pub fn add_routes(edit router: http.Router<Text>) {
   router.change("PATCH /vans/:id", change_van)
   router.change("POST /vans/:id/moves", report_move)
 }
-
-pub type Capacity = Int where 1 <= it <= 200
 
 // A van, with counts of the bicycles that were last reported on it.
 pub data Van is Json, Row {
