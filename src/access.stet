@@ -161,3 +161,9 @@ Calendar is tables.Shared { name = "calendar" }
 
 pub fn calendar() -> sql.Rows<Calendar> { Calendar.rows().read_only() }
 pub fn calendar_for(_: Planner) -> sql.Writable<Calendar, sql.Everyone> { Calendar.rows() }
+
+pub type Stops {}
+Stops is tables.Shared { name = "stop" }
+
+pub fn stops() -> sql.Rows<Stops> { Stops.rows().read_only() }
+pub fn stops_for(_: Planner) -> sql.Writable<Stops, sql.Everyone> { Stops.rows() }

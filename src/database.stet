@@ -101,6 +101,16 @@ pub Migrations is db.Schema {
         create index ride_by_station on movement (station_id, at) include (kind) where van_id is null
         """,
     ),
+    db.step(
+      "create_stop",
+      """
+        create table stop (
+          station_id bigint primary key references station,
+          van_id bigint not null references van,
+          position bigint not null check (position between 0 and 199),
+          unique (van_id, position))
+        """,
+    ),
   ]
 }
 

@@ -18,6 +18,7 @@ import ./rides
 import ./stations
 import ./surveys
 import ./targets
+import ./van_routes
 import ./vans
 
 fn add_routes(edit router: http.Router<Text>) {
@@ -29,6 +30,7 @@ fn add_routes(edit router: http.Router<Text>) {
   surveys.add_routes(edit router)
   calendar.add_routes(edit router)
   targets.add_routes(edit router)
+  van_routes.add_routes(edit router)
   router.health("/healthz", () => true)
 }
 

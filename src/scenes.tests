@@ -98,3 +98,7 @@ pub fn count_turned_away(
   body = json.object().put("at", "{at}:00Z").put("wanted", wanted).put("people", people)
   surveyor.post("/stations/{station_id}/turned-away", body.finish())
 }
+
+pub fn assign_route(van_id: Int, station_ids: List<Int>) -> Reply {
+  planner().put("/vans/{van_id}/route", json.object().put("station_ids", station_ids).finish())
+}
