@@ -14,6 +14,7 @@ import ./accounts
 import ./bicycles
 import ./calendar
 import ./database
+import ./plans
 import ./rides
 import ./stations
 import ./surveys
@@ -31,6 +32,7 @@ fn add_routes(edit router: http.Router<Text>) {
   calendar.add_routes(edit router)
   targets.add_routes(edit router)
   van_routes.add_routes(edit router)
+  plans.add_routes(edit router)
   router.health("/healthz", () => true)
 }
 
