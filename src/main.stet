@@ -11,6 +11,7 @@ import server/db { Db, Tx }
 import server/http
 import ./access { Role }
 import ./accounts
+import ./advice
 import ./bicycles
 import ./calendar
 import ./database
@@ -33,6 +34,7 @@ fn add_routes(edit router: http.Router<Text>) {
   targets.add_routes(edit router)
   van_routes.add_routes(edit router)
   plans.add_routes(edit router)
+  advice.add_routes(edit router)
   router.health("/healthz", () => true)
 }
 

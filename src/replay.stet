@@ -144,3 +144,60 @@ spec fn is_no_worse(failures: [Int], now: Int, a: Int, b: Int) -> Bool {
 
   failures[a] < failures[b] or (failures[a] == failures[b] and (a - now).abs() <= (b - now).abs())
 }
+
+// ## More docks
+
+pub data Gain { failures_now: Int, failures_with_more: Int }
+
+// Compares the station's best starting level now with its best once it has `extra` more docks.
+pub fn gain(stock: Stock, extra: Size, days: [Day]) -> Gain {
+  claim is_fewest(result.failures_now, days, stock.available + stock.free)
+  claim is_fewest(result.failures_with_more, days, stock.available + stock.free + extra)
+
+  // More docks never turn more riders away.
+  claim result.failures_with_more <= result.failures_now
+
+  room = stock.room()
+  prove every start in 0..=room {
+    failures_over(days, room + extra, start) <= failures_over(days, room, start)
+  } by {
+    room_helps(days, room, extra, start)
+  }
+
+  Gain { failures_now: fewest(room, days), failures_with_more: fewest(room + extra, days) }
+}
+
+spec fn is_fewest(failures: Int, days: [Day], room: Int) -> Bool {
+  (every start in 0..=room { failures <= failures_over(days, room, start) })
+    and any start in 0..=room { failures == failures_over(days, room, start) }
+}
+
+fn fewest(room: Size, days: [Day]) -> Int {
+  claim is_fewest(result, days, room)
+
+  failures = failures_by_level(room, days)
+  failures[best_level(failures, 0)]
+}
+
+proof fn room_helps(days: [Day], room: Int, extra: Int, start: Int) {
+  require 0 <= start <= room and extra >= 0
+  claim failures_over(days, room + extra, start) <= failures_over(days, room, start)
+
+  if days.last() is some(last) {
+    room_helps(days[..days.size - 1], room, extra, start)
+    room_helps_on_a_day(last, room, extra, start)
+  }
+}
+
+// The larger station only gets ahead by docking a bicycle that the smaller one turned away.
+proof fn room_helps_on_a_day(visits: [Visit], room: Int, extra: Int, start: Int) {
+  require 0 <= start <= room and extra >= 0
+
+  spec ahead = level_after(room + extra, start, visits) - level_after(room, start, visits)
+  claim 0 <= ahead <= extra
+  claim turned_away(room + extra, start, visits) + ahead <= turned_away(room, start, visits)
+
+  if visits.size > 0 {
+    room_helps_on_a_day(visits[..visits.size - 1], room, extra, start)
+  }
+}

@@ -30,6 +30,15 @@ test "broken bicycles leave fewer levels, and less room for returns" {
 
 expect outlook(stock.fill(10, 4, 1), []).target == 4
 
+test "more docks only help where no starting level serves everyone" {
+  expect gain(stock.fill(5, 0, 0), 2, [[takes(5)]])
+    == Gain { failures_now: 0, failures_with_more: 0 }
+  expect gain(stock.fill(5, 0, 0), 2, [[takes(9)]])
+    == Gain { failures_now: 4, failures_with_more: 2 }
+  expect gain(stock.fill(5, 0, 1), 2, [[takes(5)]])
+    == Gain { failures_now: 1, failures_with_more: 0 }
+}
+
 type Small = Int where 0 <= it <= 6
 
 // Serves one person at a time, in docks that may hold broken bicycles.

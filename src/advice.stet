@@ -1,0 +1,64 @@
+// Shows planners where more docks would help most.
+import json { Json }
+import time { Date }
+import server/db { Tx }
+import server/http
+import server/verbs { Verbs }
+import ./access { Planner }
+import ./days { Kind }
+import ./demand { Day }
+import ./history { PastDay }
+import ./replay
+import ./stations { Station }
+
+pub fn add_routes(edit router: http.Router<Text>) {
+  router.with(history.replay_limits, group => group.query("GET /dock-advice", rank_stations))
+}
+
+type ExtraDocks = Int where 1 <= it <= 500
+data Question is http.Query { extra_docks: ExtraDocks = 5 }
+
+data Prospect {
+  station_id: Int,
+  name: Text,
+  docks: Int,
+  broken: Int,  // A repair may be all that the station needs.
+  failures_now: Int,
+  failures_saved: Int,
+}
+
+// Docks are there on every kind of day, and each kind starts from its own best level.
+fn prospect(edit tx: Tx, station: Station, extra: ExtraDocks, recent: [PastDay]) -> Prospect {
+  (stock, visits) = (station.stock(), history.visits(edit tx, station.id, recent))
+  gains = Kind.all.map(kind => {
+    var comparable = List<Day>()
+    for i, day in recent {
+      if day.kind == kind { comparable.push(visits[i]) }
+    }
+
+    replay.gain(stock, extra, comparable)
+  })
+
+  Prospect {
+    station_id: station.id,
+    name: station.name,
+    docks: station.docks,
+    broken: stock.broken,
+    failures_now: gains.sum(gain => gain.failures_now),
+    failures_saved: gains.sum(gain => gain.failures_now - gain.failures_with_more),
+  }
+}
+
+data Advice is Json { extra_docks: Int, days_replayed: List<Date>, stations: List<Prospect> }
+
+fn rank_stations(_: Planner, edit tx: Tx, question: Question) -> Advice {
+  recent = history.recent_days(edit tx)
+  prospects = tx.all<Station>("select * from {stations.rows()} every_station")
+    .map(station => prospect(edit tx, station, question.extra_docks, recent))
+
+  Advice {
+    extra_docks: question.extra_docks,
+    days_replayed: recent.map(day => day.date),
+    stations: prospects.sorted_by(each => (-each.failures_saved, each.station_id)),
+  }
+}

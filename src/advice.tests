@@ -1,0 +1,48 @@
+import keys
+import server/scenarios
+import ./scenes { count_turned_away, mark, new_station, planner, report_rides, ride, with_server }
+
+with scenarios, Keys, keys.KeyChecks = scenes.server_keys()
+
+// Each station, with its failures and those that the docks would save.
+fn ranking(query: Str = "") -> List<List<Int>> {
+  advice = planner().get("/dock-advice{query}")
+  List.filled_by(advice.int_at("stations.size"), i => {
+    ["station_id", "failures_now", "failures_saved"].map(
+      field => advice.int_at("stations.{i}.{field}")
+    )
+  })
+}
+
+fn crowd(station_id: Int, date: Str, wanted: Str, people: Int) {
+  expect count_turned_away(planner(), station_id, "{date}T07:00", wanted, people).status() == 200
+}
+
+test "stations are ranked by the riders that the docks would save, not by their failures" {
+  with_server(() => {
+    expect ranking() == []
+    (calm, stadium, school) =
+      (new_station("Calm", 4), new_station("Stadium", 4), new_station("School", 4))
+    crowd(calm, "2027-02-24", "bicycle", 4)
+    crowd(stadium, "2027-02-27", "dock", 100)
+    for date in ["2027-02-23", "2027-02-24", "2027-02-25"] { crowd(school, date, "bicycle", 6) }
+
+    expect ranking() == [[school, 6, 6], [stadium, 96, 5], [calm, 0, 0]]
+    expect ranking("?extra_docks=10") == [[stadium, 96, 10], [school, 6, 6], [calm, 0, 0]]
+    expect planner().get("/dock-advice?extra_docks=0").status() == 400
+  })
+}
+
+test "a station that a van can prepare for each kind of day needs no docks, until one is blocked" {
+  with_server(() => {
+    park = new_station("Park", 4)
+    crowd(park, "2027-02-24", "bicycle", 4)
+    crowd(park, "2027-02-27", "dock", 4)
+    expect ranking() == [[park, 0, 0]]
+
+    _ = report_rides(planner(), [ride(park, 1, "return", "2027-03-01T08:00")])
+    _ = mark(planner(), 1, true)
+    expect ranking() == [[park, 2, 2]]
+    expect planner().get("/dock-advice").int_at("stations.0.broken") == 1
+  })
+}
