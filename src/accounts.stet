@@ -2,17 +2,26 @@
 import json { Json }
 import sql { Row }
 import server/auth
-import server/db { Tx }
+import server/db { Page, Tx }
 import server/http { Created }
 import server/row
 import server/verbs { Verbs }
 import ./access { Planner, Role }
+import ./database { Paging }
 
 pub fn add_routes(edit router: http.Router<Text>) {
+  router.read("GET /accounts", list_accounts)
   router.change("POST /accounts", add_account)
+  router.change("DELETE /accounts/:id/token", end_token)
 
   // A token is never stored, so a retry can't be sent the same one. It gets a new one.
   router.change("POST /accounts/:id/token", replace_token, key: :ignored)
+}
+
+data Account is Json, Row { id: Int, name: Text, role: Role }
+
+fn list_accounts(planner: Planner, paging: Paging) -> Page<Account> {
+  db.page<Account>(access.accounts_for(planner), "id", paging.page())
 }
 
 type Name = Text where 1 <= it.char_count() <= 100
@@ -34,4 +43,8 @@ fn replace_token(planner: Planner, edit tx: Tx, id: Int) -> http.Response {
     "update {access.accounts_for(planner)} set token_hash = {token.hash} where id = {id}"
   )
   http.json_with_token(201, "token", token)
+}
+
+fn end_token(planner: Planner, edit tx: Tx, id: Int) {
+  tx.must_change("update {access.accounts_for(planner)} set token_hash = null where id = {id}")
 }

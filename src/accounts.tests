@@ -13,3 +13,14 @@ test "only planners hand out tokens, and a new token ends the last one" {
     expect driver.post("/accounts/2/token", "").status() == 401
   })
 }
+
+test "a planner finds someone who has left, and ends their token" {
+  with_server(() => {
+    mechanic = hire(:mechanic)
+    expect planner().get("/accounts").json_at("items.1")
+      == `{"id":2,"name":"mechanic","role":"mechanic"}`
+    expect planner().delete("/accounts/2/token").status() == 204
+    expect mechanic.get("/stations").status() == 401
+    expect planner().delete("/accounts/99/token").status() == 404
+  })
+}
