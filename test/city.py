@@ -1,0 +1,213 @@
+#!/usr/bin/env python3
+"""Runs two copies of the built server on one database, at the largest sizes that a request allows.
+
+Several docks report four weeks of rides at once and out of order. Then the stock, the targets, a
+van's plan and the dock advice are compared with a model that's written from SPEC.md and README.md.
+"""
+import json
+import os
+import random
+import subprocess
+import time
+import urllib.error
+import urllib.request
+from collections import defaultdict
+from concurrent.futures import ThreadPoolExecutor
+from datetime import datetime, timedelta, timezone
+
+TOKEN = "a token for this script alone"
+PORTS = [int(os.environ["PORT"]), int(os.environ["PORT"]) + 1]
+STATIONS, BICYCLES, RIDES, BATCH, CAPACITY, EXTRA_DOCKS = 200, 1500, 15_000, 1000, 200, 5
+
+# The city's clocks show about 17:00, so that no day begins while this runs.
+NOW = datetime.now(timezone.utc)
+OFFSET = (17 - NOW.hour + 12) % 24 - 12
+ZONE = f"Etc/GMT{-OFFSET:+d}"
+
+
+def day_of(at):
+    return (at + timedelta(hours=OFFSET - 5)).date()
+
+
+def is_working(date):
+    return date.weekday() < 5
+
+
+def call(method, path, body=None, copy=0):
+    request = urllib.request.Request(
+        f"http://127.0.0.1:{PORTS[copy]}{path}",
+        method=method,
+        data=None if body is None else json.dumps(body).encode(),
+        headers={"authorization": f"Bearer {TOKEN}", "content-type": "application/json"},
+    )
+    try:
+        with urllib.request.urlopen(request, timeout=150) as reply:
+            return json.loads(reply.read())
+    except urllib.error.HTTPError as refusal:
+        raise AssertionError(f"{method} {path}: {refusal.code} {refusal.read()}") from None
+
+
+def every_item(path):
+    page = call("GET", path)
+    yield from page["items"]
+    while page.get("next"):
+        page = call("GET", f"{path}?after={page['next']}")
+        yield from page["items"]
+
+
+def start(port, zone=ZONE):
+    settings = {"PORT": str(port), "ADMIN_TOKEN": TOKEN, "CITY_TIME_ZONE": zone}
+    return subprocess.Popen([os.environ["PROGRAM"]], env={**os.environ, **settings})
+
+
+def wait_until_up(copy):
+    for _ in range(600):
+        try:
+            return call("GET", "/vans", copy=copy)
+        except OSError:
+            time.sleep(0.1)
+    raise AssertionError("the server didn't start")
+
+
+def failures(days, room, start_level):
+    refused = 0
+    for changes in days:
+        level = start_level
+        for change in changes:
+            if 0 <= level + change <= room:
+                level += change
+            else:
+                refused += 1
+    return refused
+
+
+class City:
+    """What has been reported, and what should follow from it."""
+
+    def __init__(self):
+        self.docks, self.latest, self.broken = {}, {}, set()
+        self.visits = defaultdict(list)
+
+    def ride(self, station, bicycle, kind, at):
+        place = station if kind == "return" else 0
+        self.latest[bicycle] = max(self.latest.get(bicycle, (at, place)), (at, place))
+        self.visits[station].append((at, 1 if kind == "return" else -1))
+        return {"station_id": station, "bicycle": bicycle, "kind": kind, "at": at.isoformat()}
+
+    def stock(self, station):
+        """The available bicycles, and the docks that have no broken one."""
+        here = {bicycle for bicycle, (_, place) in self.latest.items() if place == station}
+        room = max(self.docks[station] - len(here & self.broken), 0)
+        return min(len(here - self.broken), room), room
+
+    def curve(self, station, working, extra_docks=0):
+        days = defaultdict(list)
+        for at, change in sorted(self.visits[station], key=lambda visit: (visit[0], -visit[1])):
+            if 1 <= (day_of(NOW) - day_of(at)).days <= 28 and is_working(day_of(at)) == working:
+                days[day_of(at)].append(change)
+        room = self.stock(station)[1] + extra_docks
+        return [failures(days.values(), room, level) for level in range(room + 1)]
+
+
+def report_a_month(city, rng):
+    def some_time():
+        return NOW - timedelta(seconds=rng.randrange(3600, 30 * 86400))
+
+    for number in range(STATIONS):
+        docks = 500 if number < 2 else rng.randrange(16)
+        city.docks[call("POST", "/stations", {"name": f"S{number}", "docks": docks})["id"]] = docks
+    ids = list(city.docks)
+
+    reports = []
+    for _ in range(RIDES):
+        bicycle, at = rng.randint(1, BICYCLES), some_time()
+        reports.append(city.ride(rng.choice(ids), bicycle, "departure", at))
+        reports.append(city.ride(rng.choice(ids), bicycle, "return", at + timedelta(minutes=9)))
+    distinct = len({json.dumps(report) for report in reports})
+    assert distinct == len(reports)
+    reports += rng.sample(reports, BATCH)
+    rng.shuffle(reports)
+
+    def send(index):
+        batch = reports[index * BATCH:(index + 1) * BATCH]
+        return call("POST", "/rides", {"reports": batch}, copy=index % 2)["recorded"]
+
+    with ThreadPoolExecutor(4) as senders:
+        assert sum(senders.map(send, range(len(reports) // BATCH))) == distinct
+
+    for station in ids:
+        at, change = some_time(), rng.choice([1, -1])
+        people = 10_000 if station == ids[2] else rng.randrange(20)
+        count = {"at": at.isoformat(), "wanted": "dock" if change > 0 else "bicycle", "people": people}
+        call("POST", f"/stations/{station}/turned-away", count)
+        city.visits[station] += [(at, change)] * people
+
+    city.broken = set(rng.sample(range(1, BICYCLES + 1), 100))
+    for bicycle in city.broken:
+        call("PUT", f"/bicycles/{bicycle}/condition", {"is_broken": True})
+
+
+def check_targets(city):
+    targets = {}
+    for found in every_item("/targets"):
+        station = found["station_id"]
+        available = city.stock(station)[0]
+        curve = city.curve(station, is_working(day_of(NOW) + timedelta(days=1)))
+        best = min(range(len(curve)), key=lambda level: (curve[level], abs(level - available)))
+        assert found["failures_by_level"] == curve, found
+        assert (found["available"], found["target"]) == (available, best), found
+        targets[station] = best
+    assert targets.keys() == city.docks.keys()
+    return targets
+
+
+def check_plan(city, targets):
+    van = call("POST", "/vans", {"name": "Blue", "capacity": CAPACITY})["id"]
+    call("PUT", f"/vans/{van}/route", {"station_ids": list(city.docks)})
+
+    # The largest move, of which all but 20 go back to the depot.
+    spares = list(range(10**15 - 1000, 10**15))
+    for minutes, move in [(9, {"picked_up": spares}), (8, {"dropped_off": spares[20:]})]:
+        at = (NOW - timedelta(minutes=minutes)).isoformat()
+        call("POST", f"/vans/{van}/moves", {"station_id": None, "at": at, **move})
+
+    stops, load = call("GET", f"/vans/{van}/plan", copy=1)["stops"], 20
+    assert [stop["station_id"] for stop in stops] == list(city.docks)
+    for stop in stops:
+        available, target = city.stock(stop["station_id"])[0], targets[stop["station_id"]]
+        left = available - stop["pick_up"] + stop["drop_off"]
+        load += available - left
+        assert 0 <= load <= CAPACITY and stop["load"] == load, stop
+        assert min(available, target) <= left <= max(available, target), stop
+    assert sum(stop["failures_saved"] for stop in stops) > 0
+
+
+def check_advice(city):
+    def fewest(station, extra_docks):
+        return sum(min(city.curve(station, working, extra_docks)) for working in [True, False])
+
+    saved = {station: fewest(station, 0) - fewest(station, EXTRA_DOCKS) for station in city.docks}
+    ranked = [(each["station_id"], each["failures_saved"]) for each in call("GET", "/dock-advice")["stations"]]
+    assert ranked == sorted(saved.items(), key=lambda pair: (-pair[1], pair[0]))
+    assert len(call("GET", "/dock-advice?extra_docks=500")["stations"]) == STATIONS
+
+
+def main():
+    assert start(PORTS[0], zone="Nowhere/Land").wait(timeout=60) == 2
+
+    servers = [start(port) for port in PORTS]
+    try:
+        for copy in range(len(servers)):
+            wait_until_up(copy)
+        city = City()
+        report_a_month(city, random.Random(1))
+        check_plan(city, check_targets(city))
+        check_advice(city)
+    finally:
+        for server in servers:
+            server.terminate()
+            server.wait()
+
+
+if __name__ == "__main__":
+    main()
