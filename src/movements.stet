@@ -4,6 +4,7 @@
 import error
 import json { Json }
 import sql { Row }
+import time
 import server/db { Tx }
 import ./access { Ledger }
 import ./stations
@@ -32,6 +33,9 @@ pub fn check_has_happened(at: Moment) {
   if at > Clock.now() + clock_tolerance {
     fail error.bad_request("{at} is in the future", code: "in_the_future")
   }
+
+  // An offset can put a time before the year 0, where RFC 3339 can't write it back.
+  if at.ms() < time.min_millis { fail error.bad_request("that time is before the year 0") }
 }
 
 data NewBicycle is Row { number: Int }

@@ -29,3 +29,18 @@ test "an impossible count is refused" {
     expect surveyor.get("/stations/{quay}/turned-away").int_at("items.size") == 0
   })
 }
+
+test "a count from the earliest time that can be written can be read back" {
+  with_server(() => {
+    (quay, surveyor) = (new_station("Quay", 5), hire(:surveyor))
+    path = "/stations/{quay}/turned-away"
+    expect count_turned_away(surveyor, quay, "0000-01-01T00:00", "dock", 1).status() == 200
+    before_year_zero = `{"at":"0000-01-01T00:00:00+23:00","wanted":"dock","people":1}`
+    expect surveyor.post(path, before_year_zero).status() == 400
+    expect count_turned_away(surveyor, quay, "0000-01-01T00:00", "bicycle", 1).status() == 200
+
+    first = surveyor.get("{path}?limit=1")
+    expect first.text_at("items.0.at").starts_with("0000-01-01T00:00:00")
+    expect surveyor.get("{path}?after={first.text_at("next")}").int_at("items.size") == 1
+  })
+}
