@@ -24,3 +24,38 @@ SPEC.md is a short brief. These are the choices that it leaves open, and the ans
 5. A driver is never told to pick up a bicycle that isn't available, or to drop one where there's no
    free dock.
 6. Only those whose job it is can report a ride, a van move, a broken bicycle or a count.
+
+## Other rules
+**Stock**
+- A bicycle is wherever its latest report, by `at`, leaves it. Between reports at the same instant,
+  one that docks it wins, then one that loads it on a van, and then the higher id.
+- A bicycle comes into being with its first report or mark. To remove one that's lost or was
+  mistyped, report that a van dropped it off at the depot.
+- Docks report riders only. What a van takes or leaves is the driver's to report, or it would be
+  replayed as demand.
+- A report or a count that's more than five minutes ahead of the server's clock is refused. One bad
+  report refuses its whole batch. Reports are kept for good, and can't be withdrawn.
+- A mechanic's mark takes effect when it's received, and stays with the bicycle wherever it goes.
+- At a station with too many bicycles on record, the broken ones get their docks first.
+
+**The replay**
+- A day runs from 05:00 to 05:00 on the city's clocks. Saturday and Sunday are rest days, unless a
+  planner says otherwise.
+- `date` is the next day to begin, unless it's given. A day that's over is refused.
+- Each day is replayed from the same starting level, with today's docks and today's broken bicycles.
+  Van moves aren't replayed.
+- A failure is one person who finds no bicycle or no dock. Both count the same, and that person
+  doesn't come back or try another station.
+- The people in a count all arrive at its `at`, and those who want a dock go first at any instant. A
+  day that nobody surveyed has only its rides.
+- A second count for the same station, instant and need replaces the first, and 0 withdraws it.
+
+**Vans and docks**
+- A station is on one route at most, and only once.
+- A plan starts from what's on the van now, so load it at the depot before asking. It may end with
+  bicycles aboard.
+- If a van can't bring every stop to its target, its plan is the one with the fewest failures, and
+  then the least moving.
+- A van with more bicycles on record than it holds gets no plan, until the drop-offs are reported.
+- The dock advice replays both kinds of day, each from its own best level, as if the vans always
+  reached it. Stations that would save as many are listed by id.

@@ -1,4 +1,90 @@
 # Bicycles Where the Morning Needs Them
 
-An HTTP service on Postgres that works out each shared bicycle station's stock, and the level that it
-should start the day with. SPEC.md has the brief, and NOTES.md has the rules.
+An HTTP service on Postgres for a city's shared bicycles. It derives each station's stock from rides
+and van moves, and replays recent comparable days at every starting level to find the one that turns
+away the fewest riders. Night drivers get quantities along their routes, and planners see where more
+docks would help most. NOTES.md has the rules and the open questions.
+
+## Running it
+Build it with `stet build`, and give it an empty Postgres database (14 or later) in `DATABASE_URL`.
+It creates its own tables, and several copies may share them.
+
+    export ADMIN_TOKEN=$(openssl rand -hex 16) CITY_TIME_ZONE=Europe/Paris
+    tmp/main &
+
+It listens on 127.0.0.1:8080, unless `HOST` and `PORT` say otherwise. `HOSTS` lists the names that it
+answers to. `ADMIN_TOKEN` signs in the first planner.
+
+Here a week ago four people found the hill empty, and three found the quay full:
+
+    api() { curl -s -H "Authorization: Bearer $ADMIN_TOKEN" "127.0.0.1:8080$@"; echo; }
+    week_ago=$(date -u -d '7 days ago' +%FT%TZ)
+    now=$(date -u +%FT%TZ)
+
+    api /stations --json '{"name": "Quay", "docks": 4}'
+    api /stations --json '{"name": "Hill", "docks": 6}'
+    api /stations/1/turned-away --json '{"at": "'$week_ago'", "wanted": "dock", "people": 3}'
+    api /stations/2/turned-away --json '{"at": "'$week_ago'", "wanted": "bicycle", "people": 4}'
+    for n in 1 2 3 4; do
+      api /rides --json '{"reports": [{"station_id": 1, "bicycle": '$n', "kind": "return", "at": "'$now'"}]}'
+    done
+    api /bicycles/4/condition -X PUT --json '{"is_broken": true}'
+    api /vans --json '{"name": "Blue", "capacity": 10}'
+    api /vans/1/route -X PUT --json '{"station_ids": [1, 2]}'
+    api "/vans/1/plan?date=$(TZ=$CITY_TIME_ZONE date -d '163 hours' +%F)"
+
+The plan is for the same day next week (163 hours on, since a day begins at 05:00). It picks up the
+quay's three working bicycles and drops them on the hill, which is then one short of its target.
+
+## Routes
+Every route but `/healthz` takes a bearer token. A planner may call them all, and adds an account for
+each dock system, mechanic, surveyor and driver.
+
+| Route | Who | What it takes or gives |
+|-|-|-|
+| `POST /rides` | dock | `reports`: up to 1,000 of `station_id`, `bicycle` (its number), `kind` (`departure` or `return`) and `at` |
+| `PUT /bicycles/:number/condition` | mechanic | `is_broken` |
+| `POST /stations/:id/turned-away` | surveyor | `at`, `wanted` (`bicycle` or `dock`) and `people`, up to 10,000 |
+| `POST /vans/:id/moves` | driver, mechanic | `station_id` (null at a depot or workshop), `at`, and up to 1,000 bicycles' numbers in each of `picked_up` and `dropped_off` |
+| `GET /stations`, `/stations/:id` | any | `available`, `broken`, `free_docks` and `excess` |
+| `GET /targets`, `/stations/:id/target` | any | The `target`, and the failures at each starting level. Takes `?date=` |
+| `GET /vans/:id/plan` | any | Each stop's `pick_up`, `drop_off`, and the `load` after it. Takes `?date=`, and `?from=` a station part of the way along |
+| `GET /dock-advice` | planner | Every station, by the failures that `?extra_docks=` more (5 unless given) would save |
+| `GET /bicycles`, `/bicycles/:number` | any | Where each is. Takes `?station_id=`, `?van_id=` and `?is_broken=` |
+| `GET /vans`, `/vans/:id`, `/vans/:id/route`, `/stations/:id/turned-away`, `/calendar/:date` | any | What's on record |
+| `POST /stations`, `PATCH /stations/:id` | planner | `name`, and `docks` from 0 to 500 |
+| `POST /vans`, `PATCH /vans/:id` | planner | `name`, and `capacity` from 1 to 200 |
+| `PUT /vans/:id/route` | planner | `station_ids` in driving order, up to 200 |
+| `PUT /calendar/:date` | planner | `kind` (`working` or `rest`), as for a public holiday |
+| `GET /accounts`, `POST /accounts` | planner | `name`, and `role` (`dock`, `mechanic`, `surveyor`, `driver` or `planner`) |
+| `POST`, `DELETE /accounts/:id/token` | planner | Gives a new token in place of the last, or ends it |
+
+Times are RFC 3339. Failures are totals over all the days replayed. A list gives up to 100 `items`,
+and a `next` to pass as `?after=`. A write may carry an `Idempotency-Key` header. A refusal is JSON
+with an `error`.
+
+## What's proved, and what's only tested
+Proved, for every input:
+- Given the working and broken bicycles at a station, a broken one takes a dock and is never
+  available, and the available, broken and free docks add up to the station's docks.
+- Given a station's stock and the days to replay, no level that fits beside the broken bicycles has
+  fewer failures than the target, and none with as few takes less moving.
+- Given a van's load and its stations' replays, the planned load stays between zero and the van's
+  capacity at every stop. No stop picks up more than is available, or drops off more than there are
+  free docks for, or needs a broken bicycle to be dropped off. No other plan that only moves stations
+  toward their targets leaves fewer failures.
+- Given the days to replay, the dock advice compares the best starting level now with the best one
+  after the docks are added, and more docks never mean more failures.
+
+Only tested:
+- Finding where each bicycle is, from reports that come late, twice or at once, and counting them.
+- Choosing the comparable days, and reading their rides and counts.
+- Ranking the dock advice, and putting the answers above into replies.
+- Who may call each route.
+
+test/city.py runs two copies of the built server, and compares their answers with a separate model.
+The database refuses a report that's stored twice, a bicycle in two places and a station on two
+routes.
+
+With 2,000 stations and six million reports on four cores, a plan of 200 stops took half a second and
+the dock advice took six seconds, in under 100 MB.
