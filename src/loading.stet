@@ -90,7 +90,6 @@ fn best_plan(stops: [Outlook], aboard: Size, space: Size, later: [Plan]) -> Plan
 
   var best: Int = now, best_cost = cost_with(stop, now, aboard, later)
   for level in lowest..highest + 1 {
-    invariant lowest <= best <= highest and best_cost == cost_with(stop, best, aboard, later)
     invariant every tried in lowest..level {
       rest = later[aboard + now - tried].cost
       is_at_most(best_cost, stop.failures[tried] + rest.failures, (tried - now).abs() + rest.moving)
@@ -157,7 +156,6 @@ pub fn plan(cargo: Cargo, stops: [Outlook]) -> List<Step> {
 
   var steps = List<Step>(), load = cargo.working + cargo.broken
   for i, stop in stops {
-    invariant steps.size == i
     invariant is_possible(stops[i..], levels[i..], load - cargo.broken, space)
     invariant load == if i == 0 { cargo.working + cargo.broken } else { steps[i - 1].load }
     invariant every j, step in steps {

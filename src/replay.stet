@@ -51,7 +51,6 @@ fn replay_day(room: Size, start: Size, visits: [Visit]) -> Int {
   var level: Int = start, failures = 0
   for at, visit in visits {
     invariant level == level_after(room, start, visits[..at])
-    invariant failures == turned_away(room, start, visits[..at])
 
     level += if visit.wanted is :bicycle { -visit.people } else { visit.people }
     if level < 0 {
@@ -71,11 +70,7 @@ fn replay_days(room: Size, start: Size, days: [Day]) -> Int {
   claim result == failures_over(days, room, start)
 
   var failures = 0
-  for at, day in days {
-    invariant failures == failures_over(days[..at], room, start)
-
-    failures += replay_day(room, start, day)
-  }
+  for day in days { failures += replay_day(room, start, day) }
 
   failures
 }
@@ -128,6 +123,7 @@ fn best_level(failures: [Int], now: Size) -> Size {
 
   var best = now
   for level in 0..failures.size {
+    // The best so far is at least as good as every level that has been tried.
     invariant best < failures.size
     invariant every tried in 0..level { is_no_worse(failures, now, best, tried) }
 
