@@ -1,0 +1,87 @@
+// Sends the database the writes that no route should, to see that it refuses them itself.
+import keys
+import sql
+import server/scenarios
+import server/test_db
+import ./scenes {
+  assign_route, move_van, new_station, new_van, planner, report_rides, ride, with_server,
+}
+
+with scenarios, Keys, keys.KeyChecks = scenes.server_keys()
+
+// Bicycle 1 is at station 1, bicycle 2 is on van 1, and that van's route is station 1.
+fn small_city() {
+  _ = (new_station("Quay", 5), new_station("Hill", 5), new_van("Blue", 5), new_van("Red", 5))
+  expect report_rides(planner(), [ride(1, 1, "return", "2027-03-01T08:00")]).status() == 200
+  expect move_van(planner(), 1, none, "2027-03-01T08:00", picked_up: [2]).status() == 200
+  expect assign_route(1, [1]).status() == 200
+}
+
+// The name of the constraint or rule that refused the statement, or "saved".
+fn outcome(statement: sql.Statement) -> Text {
+  with db.Pool = db.new_pool(), db.Db = test_db.of_scene() {
+    _ = db.execute(statement) catch e {
+      detail = "{e.detail()}"
+      return (detail.cut_text("(violates ").1 else detail).trim_suffix(")")
+    }
+  }
+
+  "saved"
+}
+
+test "the database refuses a bicycle in two places" {
+  with_server(() => {
+    small_city()
+    expect outcome("update bicycle set van_id = 1 where number = 1") == "in_one_place"
+    expect outcome("update bicycle set station_id = 1 where number = 2") == "in_one_place"
+    expect outcome("insert into bicycle (number, station_id) values (1, 2)") == "bicycle_pkey"
+  })
+}
+
+test "the database refuses a station on two routes, or twice on one" {
+  with_server(() => {
+    small_city()
+    expect outcome("insert into stop (station_id, van_id, position) values (1, 2, 0)")
+      == "stop_pkey"
+    expect outcome("insert into stop (station_id, van_id, position) values (1, 1, 1)")
+      == "stop_pkey"
+    expect outcome("insert into stop (station_id, van_id, position) values (2, 1, 0)")
+      == "stop_van_id_position_key"
+    expect outcome("insert into stop (station_id, van_id, position) values (2, 2, 0)") == "saved"
+  })
+}
+
+// A ride has no van, and a move at the depot has no station. A plain unique key would let those
+// nulls through.
+test "the database refuses a report that's stored twice" {
+  with_server(() => {
+    small_city()
+    for bicycle in [1, 2] {
+      expect outcome("""
+        insert into movement (bicycle, at, kind, station_id, van_id)
+        select bicycle, at, kind, station_id, van_id from movement where bicycle = {bicycle}
+        """)
+        == "reported_once"
+    }
+  })
+}
+
+// The replay takes every report without a van for a ride.
+test "the database refuses a ride with a van, and a van move without one" {
+  with_server(() => {
+    small_city()
+    cases: List<(Str, Int?, Int?)> = [
+      ("return", 1, 1),
+      ("departure", none, none),
+      ("pickup", 1, none),
+      ("theft", 1, none),
+    ]
+    for (kind, station_id, van_id) in cases {
+      expect outcome("""
+        insert into movement (bicycle, at, kind, station_id, van_id)
+        values (1, '2027-03-01T07:00Z', {kind}, {station_id}, {van_id})
+        """)
+        == "ride_or_van_move"
+    }
+  })
+}
