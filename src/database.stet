@@ -1,5 +1,6 @@
 // The tables.
 import server/db
+import server/db_rules
 import server/idempotency_sql
 import server/owned
 
@@ -111,6 +112,22 @@ pub Migrations is db.Schema {
           unique (van_id, position))
         """,
     ),
+
+    // All stock is counted from the bicycles' places, so neither a place nor a report may be saved
+    // without the other. Ids start at 1, so 0 stands for nowhere, and loses a tie.
+    db_rules.always(
+      "bicycle_is_where_last_reported",
+      "bicycle",
+      """
+        array[coalesce(station_id, 0), coalesce(van_id, 0)] = coalesce(
+          (select array[coalesce(docked_at, 0), coalesce(loaded_on, 0)] as place
+            from movement where movement.bicycle = bicycle.number
+            order by at desc, place desc limit 1),
+          array[0, 0]::bigint[])
+        """,
+    ).ignorable(),
+    db_rules.on_update("report_is_never_changed", "movement", "false").ignorable(),
+    db_rules.on_delete("report_is_never_withdrawn", "movement", "false").ignorable(),
   ]
 }
 

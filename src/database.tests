@@ -3,8 +3,9 @@ import keys
 import sql
 import server/scenarios
 import server/test_db
+import ./main
 import ./scenes {
-  assign_route, move_van, new_station, new_van, planner, report_rides, ride, with_server,
+  assign_route, move_van, new_station, new_van, planner, report_rides, ride, stock_of, with_server,
 }
 
 with scenarios, Keys, keys.KeyChecks = scenes.server_keys()
@@ -22,7 +23,8 @@ fn outcome(statement: sql.Statement) -> Text {
   with db.Pool = db.new_pool(), db.Db = test_db.of_scene() {
     _ = db.execute(statement) catch e {
       detail = "{e.detail()}"
-      return (detail.cut_text("(violates ").1 else detail).trim_suffix(")")
+      if detail.cut_text("(violates ").1 is some(name) { return name.trim_suffix(")") }
+      return detail.trim_prefix("it broke the rule ")
     }
   }
 
@@ -84,4 +86,78 @@ test "the database refuses a ride with a van, and a van move without one" {
         == "ride_or_van_move"
     }
   })
+}
+
+const misplaced: Str = "bicycle_is_where_last_reported"
+
+test "the database refuses a place that no report gives" {
+  with_server(() => {
+    small_city()
+    expect outcome("update bicycle set station_id = 2 where number = 1") == misplaced
+    expect outcome("update bicycle set station_id = null where number = 1") == misplaced
+    expect outcome("update bicycle set van_id = 2 where number = 2") == misplaced
+    expect outcome("update bicycle set station_id = 1, van_id = null where number = 2") == misplaced
+    expect outcome("insert into bicycle (number, station_id) values (3, 1)") == misplaced
+    expect outcome("insert into bicycle (number, is_broken) values (3, true)") == "saved"
+  })
+}
+
+// Adds a report of bicycle 1, and leaves its place as it is.
+fn add_report(time: Str, kind: Str, station_id: Int?, van_id: Int? = none) -> Text {
+  outcome("""
+    insert into movement (bicycle, at, kind, station_id, van_id)
+    values (1, ('2027-03-01T' || {time} || 'Z')::timestamptz, {kind}, {station_id}, {van_id})
+    """)
+}
+
+test "the database refuses a latest report that leaves its bicycle's place behind" {
+  with_server(() => {
+    small_city()
+    expect add_report("08:01", "departure", 1) == misplaced
+    expect add_report("08:01", "return", 2) == misplaced
+    expect add_report("08:01", "pickup", 1, van_id: 1) == misplaced
+    expect add_report("08:01", "drop_off", none, van_id: 1) == misplaced
+    expect add_report("08:00", "return", 2) == misplaced  // The higher id wins a tie.
+
+    // These are earlier, or lose the tie.
+    expect add_report("07:59", "return", 2) == "saved"
+    expect add_report("08:00", "departure", 2) == "saved"
+    expect add_report("08:00", "pickup", 1, van_id: 2) == "saved"
+    expect stock_of(1) == (1, 0, 4)
+  })
+}
+
+test "the database keeps a report for good, even one that no longer places its bicycle" {
+  with_server(() => {
+    small_city()
+    expect add_report("07:00", "departure", 2) == "saved"
+    expect outcome("update movement set station_id = 1 where kind = 'departure'")
+      == "report_is_never_changed"
+    expect outcome("delete from movement where kind = 'departure'") == "report_is_never_withdrawn"
+  })
+}
+
+// The first eleven migrations came before the rules.
+test "a database that's already in use takes on the rules" {
+  rows: [Sql] = [
+    "insert into station (name, docks) values ('Quay', 5), ('Hill', 5)",
+    "insert into bicycle (number, is_broken, station_id) values (1, false, 2), (2, true, null)",
+    """
+      insert into movement (bicycle, at, kind, station_id) values
+        (1, '2027-03-01T07:00Z', 'return', 1),
+        (1, '2027-03-01T08:00Z', 'departure', 1),
+        (1, '2027-03-01T08:00Z', 'return', 2)
+      """,
+  ]
+
+  test_db.run(
+    main.main,
+    Migrations.steps[..11],
+    settings: ["CITY_TIME_ZONE=UTC"],
+    inserts: rows,
+    () => {
+      expect stock_of(2) == (1, 0, 4)
+      expect outcome("update bicycle set station_id = 1 where number = 1") == misplaced
+    },
+  )
 }
