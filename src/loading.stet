@@ -151,6 +151,14 @@ pub fn plan(cargo: Cargo, stops: [Outlook]) -> List<Step> {
     }
   }
 
+  // None that leaves as few has the driver lift fewer bicycles.
+  claim every other: List<Int> {
+    if is_possible(stops, other, cargo.working, space)
+        and failures_of(stops, other) == failures_of(stops, levels_left(stops, result)) {
+      result.sum(step => step.pick_up + step.drop_off) <= moving_of(stops, other)
+    }
+  }
+
   plans = best_plans(stops, cargo.capacity - cargo.broken)
   levels = plans[cargo.working].levels
 
@@ -158,6 +166,8 @@ pub fn plan(cargo: Cargo, stops: [Outlook]) -> List<Step> {
   for i, stop in stops {
     invariant is_possible(stops[i..], levels[i..], load - cargo.broken, space)
     invariant load == if i == 0 { cargo.working + cargo.broken } else { steps[i - 1].load }
+    invariant steps.sum(step => step.pick_up + step.drop_off) + moving_of(stops[i..], levels[i..])
+      == moving_of(stops, levels)
     invariant every j, step in steps {
       levels[j] == stops[j].stock.available - step.pick_up + step.drop_off
     }
