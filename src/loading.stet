@@ -142,6 +142,12 @@ pub fn plan(cargo: Cargo, stops: [Outlook]) -> List<Step> {
 
   claim every step in result { step.pick_up == 0 or step.drop_off == 0 }
 
+  // No station is worse off for the visit, and no bicycle is lifted in vain.
+  claim every i, step in result {
+    (failures, now) = (stops[i].failures, stops[i].stock.available)
+    failures[now] - failures[now - step.pick_up + step.drop_off] >= step.pick_up + step.drop_off
+  }
+
   // The plan moves stations toward their targets, and no other that does so leaves fewer failures.
   spec space = cargo.capacity - cargo.broken
   claim is_possible(stops, levels_left(stops, result), cargo.working, space)
