@@ -42,6 +42,15 @@ pub spec fn failures_over(days: [Day], room: Int, start: Int) -> Int {
   failures_over(days[..days.size - 1], room, start) + turned_away(room, start, last)
 }
 
+// No level has fewer failures than the target, and none with as few is nearer to the level `now`.
+pub spec fn is_target(target: Int, days: [Day], room: Int, now: Int) -> Bool {
+  0 <= target <= room and every level in 0..=room {
+    failures_over(days, room, target) < failures_over(days, room, level)
+      or (failures_over(days, room, target) == failures_over(days, room, level)
+        and (target - now).abs() <= (level - now).abs())
+  }
+}
+
 // ## The replay
 
 fn replay_day(room: Size, start: Size, visits: [Visit]) -> Int {

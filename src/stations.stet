@@ -22,6 +22,10 @@ pub type Name = Text where 1 <= it.char_count() <= 100
 // A station, with counts of the bicycles that were last reported there.
 pub data Station is Row { id: Int, name: Name, docks: Docks, working: Size, broken: Size }
 
+// The claims about replies use these two and not `stock`, so that they'd notice a slip in it.
+pub spec fn Station.unblocked_docks(self) -> Int { max(@docks - @broken, 0) }
+pub spec fn Station.available(self) -> Int { min(@working, @unblocked_docks()) }
+
 pub fn Station.stock(self) -> Stock { stock.fill(@docks, @working, @broken) }
 
 pub fn rows() -> sql.Rows<Station> {
@@ -59,7 +63,25 @@ data StationView is Json {
   excess: Int,  // bicycles on record that there's no dock for
 }
 
+spec fn shows(view: StationView, station: Station) -> Bool {
+  view.id == Id<Stations>(station.id)
+    and view.name == station.name
+    and view.docks == station.docks
+    and view.available == station.available()
+    and view.broken == min(station.broken, station.docks)
+    and view.free_docks == max(station.docks - station.working - station.broken, 0)
+    and view.excess == max(station.working + station.broken - station.docks, 0)
+}
+
 fn Station.view(self) -> StationView {
+  claim shows(result, self)
+
+  // No rider is sent to a broken bicycle, or to its dock. No dock or bicycle goes uncounted.
+  claim result.available <= @working
+  claim if result.free_docks > 0 { @working + @broken + result.free_docks == @docks }
+  claim result.available + result.broken + result.free_docks == @docks
+  claim result.available + result.broken + result.excess == @working + @broken
+
   Stock { available, broken, free } = @stock()
   StationView {
     id: Id<Stations>(@id),
@@ -73,11 +95,24 @@ fn Station.view(self) -> StationView {
 }
 
 fn list_stations(_: SignedIn<Text>, edit tx: Tx, paging: Paging) -> Page<StationView> {
+  claim if succeeds {
+    any Tx.page<Station>(_, _, _, _) returned page {
+      result.items.size == page.items.size
+        and every i, view in result.items { shows(view, page.items[i]) }
+    }
+  }
+
   page = tx.page<Station>(rows(), "id", paging.page())
   Page { items: page.items.map(station => station.view()), next: page.next }
 }
 
-fn show_station(_: SignedIn<Text>, edit tx: Tx, id: Int) -> StationView { find(edit tx, id).view() }
+fn show_station(_: SignedIn<Text>, edit tx: Tx, id: Int) -> StationView {
+  claim if succeeds {
+    any find(_, asked) returned station { asked == id and shows(result, station) }
+  }
+
+  find(edit tx, id).view()
+}
 
 data Details is Json { name: Name, docks: Docks }
 

@@ -5,6 +5,7 @@ import server/db { Tx }
 import server/http { SignedIn }
 import server/verbs { Verbs }
 import ./database { Paging }
+import ./demand { Day }
 import ./history { Morning, MorningView }
 import ./replay
 import ./stations { Station }
@@ -28,7 +29,33 @@ data Target is Json {
   failures_by_level: List<Int>,
 }
 
+// The station's stock, its failures at each level that fits beside the broken bicycles, and the
+// level with the fewest, with ties going to the least moving.
+spec fn is_target_for(shown: Target, station: Station, past: [Day]) -> Bool {
+  room = station.unblocked_docks()
+  shown.station_id == station.id
+    and shown.name == station.name
+    and shown.available == station.available()
+    and shown.broken == min(station.broken, station.docks)
+    and replay.is_target(shown.target, past, room, station.available())
+    and shown.failures_if_left == replay.failures_over(past, room, station.available())
+    and shown.failures_at_target == replay.failures_over(past, room, shown.target)
+    and shown.failures_by_level.size == room + 1
+    and every level, failures in shown.failures_by_level {
+      failures == replay.failures_over(past, room, level)
+    }
+}
+
+// It's that for the visits that were read for this station, on the morning's comparable days.
+spec fn is_replayed_for(shown: Target, station: Station, morning: Morning) -> Bool {
+  any history.visits(_, station_id, days) returned past {
+    station_id == station.id and days == morning.comparable and is_target_for(shown, station, past)
+  }
+}
+
 fn target_of(edit tx: Tx, station: Station, morning: Morning) -> Target {
+  claim if succeeds { is_replayed_for(result, station, morning) }
+
   (stock, past) = (station.stock(), history.visits(edit tx, station.id, morning.comparable))
   outlook = replay.outlook(stock, past)
   Target {
@@ -49,6 +76,14 @@ data When is http.Query { date: Date? = none }
 data OneTarget is Json { morning: MorningView, station: Target }
 
 fn show_target(_: SignedIn<Text>, edit tx: Tx, id: Int, when: When) -> OneTarget {
+  claim if succeeds {
+    any stations.find(_, asked) returned station {
+      any history.morning(_, date) returned morning {
+        asked == id and date == when.date and is_replayed_for(result.station, station, morning)
+      }
+    }
+  }
+
   station = stations.find(edit tx, id)
   morning = history.morning(edit tx, when.date)
   OneTarget { morning: morning.view(), station: target_of(edit tx, station, morning) }
@@ -58,8 +93,24 @@ data Targets { morning: MorningView, items: List<Target>, next: Text? }
 Targets is Json { writes_null = true }
 
 fn list_targets(_: SignedIn<Text>, edit tx: Tx, when: When, paging: Paging) -> Targets {
+  claim if succeeds {
+    any Tx.page<Station>(_, _, _, _) returned page {
+      any history.morning(_, date) returned morning {
+        date == when.date
+          and result.items.size == page.items.size
+          and every i, shown in result.items { is_replayed_for(shown, page.items[i], morning) }
+      }
+    }
+  }
+
   morning = history.morning(edit tx, when.date)
   page = tx.page<Station>(stations.rows(), "id", paging.page())
-  items = page.items.map(station => target_of(edit tx, station, morning))
+  var items = List<Target>()
+  for station in page.items {
+    invariant every i, shown in items { is_replayed_for(shown, page.items[i], morning) }
+
+    items.push(target_of(edit tx, station, morning))
+  }
+
   Targets { morning: morning.view(), items, next: page.next }
 }
