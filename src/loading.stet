@@ -42,6 +42,17 @@ spec fn moving_of(stops: [Outlook], levels: [Int]) -> Int {
   (levels[0] - stops[0].stock.available).abs() + moving_of(stops[1..], levels[1..])
 }
 
+// It can be driven, and any other that can leaves more failures, or as many with no less moving.
+pub spec fn is_best_plan(stops: [Outlook], levels: [Int], aboard: Int, space: Int) -> Bool {
+  is_possible(stops, levels, aboard, space) and every other: List<Int> {
+    if is_possible(stops, other, aboard, space) {
+      failures_of(stops, levels) < failures_of(stops, other)
+        or (failures_of(stops, levels) == failures_of(stops, other)
+          and moving_of(stops, levels) <= moving_of(stops, other))
+    }
+  }
+}
+
 // ## The search
 
 data Cost { failures: Int, moving: Int }
@@ -116,7 +127,7 @@ fn is_cheaper(a: Cost, b: Cost) -> Bool { (a.failures, a.moving) < (b.failures, 
 
 // ## The driver's steps
 
-spec fn levels_left(stops: [Outlook], steps: [Step]) -> [Int] {
+pub spec fn levels_left(stops: [Outlook], steps: [Step]) -> [Int] {
   require steps.size == stops.size
 
   range_list(0, stops.size)
@@ -150,12 +161,7 @@ pub fn plan(cargo: Cargo, stops: [Outlook]) -> List<Step> {
 
   // The plan moves stations toward their targets, and no other that does so leaves fewer failures.
   spec space = cargo.capacity - cargo.broken
-  claim is_possible(stops, levels_left(stops, result), cargo.working, space)
-  claim every other: List<Int> {
-    if is_possible(stops, other, cargo.working, space) {
-      failures_of(stops, levels_left(stops, result)) <= failures_of(stops, other)
-    }
-  }
+  claim is_best_plan(stops, levels_left(stops, result), cargo.working, space)
 
   // None that leaves as few has the driver lift fewer bicycles.
   claim every other: List<Int> {

@@ -6,10 +6,10 @@ import time { Date }
 import server/db { Tx }
 import server/http { SignedIn }
 import server/verbs { Verbs }
-import ./history { MorningView }
+import ./history { Morning, MorningView }
 import ./loading { Cargo }
-import ./replay
-import ./stations
+import ./replay { Outlook }
+import ./stations { Station }
 import ./van_routes
 import ./vans { Van }
 
@@ -39,6 +39,13 @@ data PlanView is Json {
 }
 
 fn cargo_of(van: Van) -> Cargo {
+  claim fails == (van.working + van.broken > van.capacity)
+  claim if succeeds {
+    result.capacity == van.capacity
+      and result.working == van.working
+      and result.broken == van.broken
+  }
+
   load = van.working + van.broken
   if load > van.capacity {
     fail error.conflict(
@@ -51,41 +58,156 @@ fn cargo_of(van: Van) -> Cargo {
 }
 
 fn rest_of_route(route: [Int], from: Int?) -> [Int] {
+  claim fails == (from is some(id) and not route.has(id))
+  claim if succeeds {
+    result.size <= route.size and result == route[route.size - result.size..]
+  }
+
+  claim if succeeds {
+    if from is some(id) { result.first() == id } else { result == route }
+  }
+
   next = from else return route
   position = route.find(next) else fail error.bad_request("station {next} isn't on the van's route")
   route[position..]
 }
 
+spec fn level_left(stop: StopView) -> Int { stop.available - stop.pick_up + stop.drop_off }
+
+// What the driver reads for each of the stations ahead.
+fn stop_views(cargo: Cargo, ahead: [Station], outlooks: [Outlook]) -> List<StopView> {
+  proved require outlooks.size == ahead.size
+  proved require every i, station in ahead { outlooks[i].stock == station.stock() }
+  claim result.size == ahead.size
+
+  claim every i, stop in result {
+    stop.station_id == ahead[i].id
+      and stop.name == ahead[i].name
+      and stop.available == ahead[i].available()
+      and stop.target == outlooks[i].target
+  }
+
+  // The load follows from the quantities, and stays between zero and the van's capacity. It never
+  // falls below the broken bicycles, so none of those is dropped off.
+  claim every i, stop in result {
+    arriving = if i == 0 { cargo.working + cargo.broken } else { result[i - 1].load }
+    stop.load == arriving + stop.pick_up - stop.drop_off
+  }
+
+  claim every stop in result { 0 <= cargo.broken <= stop.load <= cargo.capacity }
+
+  // The driver finds a working bicycle for each pickup, and an empty dock for each drop-off.
+  claim every i, stop in result {
+    0 <= stop.pick_up <= ahead[i].available()
+      and 0 <= stop.drop_off <= max(ahead[i].docks - ahead[i].working - ahead[i].broken, 0)
+      and (stop.pick_up == 0 or stop.drop_off == 0)
+  }
+
+  // Each bicycle that's moved saves a rider, and no other plan does better.
+  claim every i, stop in result {
+    failures = outlooks[i].failures
+    stop.failures_saved == failures[stop.available] - failures[level_left(stop)]
+      and stop.failures_saved >= stop.pick_up + stop.drop_off
+  }
+
+  claim loading.is_best_plan(
+    outlooks,
+    result.map(stop => level_left(stop)),
+    cargo.working,
+    cargo.capacity - cargo.broken,
+  )
+
+  steps = loading.plan(cargo, outlooks)
+  stops = List.filled_by(steps.size, i => stop_view(ahead[i], outlooks[i], steps[i]))
+  prove stops.map(stop => level_left(stop)) == loading.levels_left(outlooks, steps)
+  stops
+}
+
+fn stop_view(station: Station, outlook: Outlook, step: loading.Step) -> StopView {
+  available = outlook.stock.available
+  left = available - step.pick_up + step.drop_off
+  StopView {
+    station_id: station.id,
+    name: station.name,
+    available,
+    target: outlook.target,
+    pick_up: step.pick_up,
+    drop_off: step.drop_off,
+    load: step.load,
+    failures_saved: outlook.failures[available] - outlook.failures[left],
+  }
+}
+
+// The outlook is a replay of the visits that were read for this station, on the comparable days.
+spec fn is_replayed_for(outlook: Outlook, station: Station, morning: Morning) -> Bool {
+  any history.visits(_, station_id, days) returned past {
+    station_id == station.id
+      and days == morning.comparable
+      and outlook == replay.outlook(station.stock(), past)
+  }
+}
+
 fn show_plan(_: SignedIn<Text>, edit tx: Tx, id: Int, wanted: Wanted) -> PlanView {
+  // The plan is made for this van as it was read, and for the rest of its route in order.
+  claim before stop_views(cargo, _, _) {
+    any vans.find(_, asked) returned van {
+      asked == id
+        and (cargo.capacity, cargo.working, cargo.broken) == (van.capacity, van.working, van.broken)
+    }
+  }
+
+  claim before stop_views(_, ahead, _) {
+    any van_routes.station_ids(_, van_id) returned route {
+      van_id == id
+        and rest_of_route(route, wanted.from) returns rest
+        and rest.size == ahead.size
+        and every i, station in ahead {
+          any stations.find(_, asked) returned found { asked == rest[i] and found == station }
+        }
+    }
+  }
+
+  claim before stop_views(_, ahead, outlooks) {
+    any history.morning(_, date) returned morning {
+      date == wanted.date
+        and every i, station in ahead { is_replayed_for(outlooks[i], station, morning) }
+    }
+  }
+
+  // It's the one that the driver gets.
+  claim if succeeds {
+    any stop_views(cargo, _, _) returned stops {
+      result.stops == stops
+        and result.capacity == cargo.capacity
+        and result.starting_load == cargo.working + cargo.broken
+    }
+  }
+
   cargo = cargo_of(vans.find(edit tx, id))
   morning = history.morning(edit tx, wanted.date)
   route = van_routes.station_ids(edit tx, id)
-  ahead = rest_of_route(route, wanted.from).map(station_id => stations.find(edit tx, station_id))
-  outlooks = ahead.map(station => {
-    replay.outlook(station.stock(), history.visits(edit tx, station.id, morning.comparable))
-  })
+  rest = rest_of_route(route, wanted.from)
 
-  var stops = List<StopView>()
-  for i, step in loading.plan(cargo, outlooks) {
-    outlook = outlooks[i]
-    available = outlook.stock.available
-    left = available - step.pick_up + step.drop_off
-    stops.push(StopView {
-      station_id: ahead[i].id,
-      name: ahead[i].name,
-      available,
-      target: outlook.target,
-      pick_up: step.pick_up,
-      drop_off: step.drop_off,
-      load: step.load,
-      failures_saved: outlook.failures[available] - outlook.failures[left],
-    })
+  var ahead = List<Station>(), outlooks = List<Outlook>()
+  for station_id in rest {
+    invariant every i, station in ahead {
+      any stations.find(_, asked) returned found { asked == rest[i] and found == station }
+    }
+
+    invariant every i, station in ahead { is_replayed_for(outlooks[i], station, morning) }
+    invariant every i, station in ahead { outlooks[i].stock == station.stock() }
+
+    station = stations.find(edit tx, station_id)
+    outlooks.push(
+      replay.outlook(station.stock(), history.visits(edit tx, station.id, morning.comparable))
+    )
+    ahead.push(station)
   }
 
   PlanView {
     morning: morning.view(),
     capacity: cargo.capacity,
     starting_load: cargo.working + cargo.broken,
-    stops,
+    stops: stop_views(cargo, ahead, outlooks),
   }
 }
