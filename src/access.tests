@@ -1,6 +1,11 @@
 import keys
+import server/access_test { Customer }
 import server/scenarios { anonymous }
-import ./scenes { hire, new_station, new_van, with_server }
+import server/test_db
+import ./scenes {
+  assign_route, count_turned_away, hire, mark, move_van, new_station, new_van, planner,
+  report_rides, ride, with_server,
+}
 
 with scenarios, Keys, keys.KeyChecks = scenes.server_keys()
 
@@ -66,4 +71,53 @@ test "each route is open to the roles whose job it is, and to nobody else" {
       }
     }
   })
+}
+
+// What everyone who works here may read.
+const open_reads: List<Text> = [
+  "/bicycles", "/bicycles/:number", "/calendar/:date", "/stations", "/stations/:id",
+  "/stations/:id/target", "/stations/:id/turned-away", "/targets", "/vans", "/vans/:id",
+  "/vans/:id/plan", "/vans/:id/route",
+]
+
+fn set_up(name: Str) -> Customer {
+  (dock, mechanic, surveyor, driver) =
+    (hire(:dock), hire(:mechanic), hire(:surveyor), hire(:driver))
+  (quay, van) = (new_station("{name} quay", 2), new_van("{name} van", 2))
+  _ = report_rides(dock, [ride(quay, 1, "return", "2027-02-24T06:00")])
+  _ = move_van(driver, van, quay, "2027-02-24T07:00", picked_up: [2], dropped_off: [3])
+  _ = mark(mechanic, 3, true)
+  _ = count_turned_away(surveyor, quay, "2027-02-24T08:00", "dock", 1)
+  _ = assign_route(van, [quay])
+  _ = planner().put("/calendar/2027-03-02", `{"kind":"working"}`)
+
+  others = [dock, mechanic, surveyor, driver]
+  writes = "POST PUT PATCH DELETE /*"
+  Customer {
+    people: [hire(:planner)] + others,
+    refused: others.map(client => (client, "GET /* except {open_reads.join(" ")}")) + [
+      (dock, "{writes} except /rides"),
+      (mechanic, "{writes} except /bicycles/:number/condition /vans/:id/moves"),
+      (surveyor, "{writes} except /stations/:id/turned-away"),
+      (driver, "{writes} except /vans/:id/moves"),
+    ],
+    never_changes: [
+      ([mechanic, surveyor, driver], "select * from movement where van_id is null"),
+      ([dock, surveyor], "select * from movement where van_id is not null"),
+      ([dock, surveyor, driver], "select number from bicycle where is_broken"),
+      ([dock, mechanic, driver], "select * from turned_away"),
+      (others, "select id, name, role, token_hash::text from account"),
+      (others, "select * from station"),
+      (others, "select * from van"),
+      (others, "select * from stop"),
+      (others, "select * from calendar"),
+    ],
+  }
+}
+
+// This takes its routes from the server, so it tries one that's added later. That has to refuse
+// everyone but planners until it's listed above, and even then can't do another role's job.
+test "no route lets a role do more than its job" {
+  set_time_limit(5m)
+  access_test.run(with_server, set_up, [:shared("/*")], read_rows: test_db.rows)
 }
