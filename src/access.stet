@@ -18,6 +18,9 @@ pub type Role = dock | mechanic | surveyor | driver | planner
 pub Role is Json
 pub Role is Row
 
+// A role that's added after `planner` could do all that a planner can.
+claim every role: Role { (Int(role) >= Int(Role.planner)) == (role is :planner) }
+
 pub type Planner = Staff<Text>
 
 // A planner may do any job. Everyone else may only do their own.
@@ -34,6 +37,8 @@ pub check Dock {}
 pub Dock is verbs.Caller<Text> {
   checks = refused_roles([:dock])
   fn admit(take by: SignedIn<Text>, _: (), edit _tx: verbs.NoDatabase) -> Dock {
+    claim succeeds == (by.role == Int(Role.dock) or by.role == Int(Role.planner))
+
     if not may_act_as(by.role, [:dock]) { fail error.forbidden() }
     Dock {}
   }
@@ -44,6 +49,8 @@ pub check Mechanic {}
 pub Mechanic is verbs.Caller<Text> {
   checks = refused_roles([:mechanic])
   fn admit(take by: SignedIn<Text>, _: (), edit _tx: verbs.NoDatabase) -> Mechanic {
+    claim succeeds == (by.role == Int(Role.mechanic) or by.role == Int(Role.planner))
+
     if not may_act_as(by.role, [:mechanic]) { fail error.forbidden() }
     Mechanic {}
   }
@@ -55,6 +62,11 @@ pub check Crew {}
 pub Crew is verbs.Caller<Text> {
   checks = refused_roles([:driver, :mechanic])
   fn admit(take by: SignedIn<Text>, _: (), edit _tx: verbs.NoDatabase) -> Crew {
+    claim succeeds
+      == (by.role == Int(Role.driver)
+        or by.role == Int(Role.mechanic)
+        or by.role == Int(Role.planner))
+
     if not may_act_as(by.role, [:driver, :mechanic]) { fail error.forbidden() }
     Crew {}
   }
@@ -65,6 +77,8 @@ pub check Surveyor {}
 pub Surveyor is verbs.Caller<Text> {
   checks = refused_roles([:surveyor])
   fn admit(take by: SignedIn<Text>, _: (), edit _tx: verbs.NoDatabase) -> Surveyor {
+    claim succeeds == (by.role == Int(Role.surveyor) or by.role == Int(Role.planner))
+
     if not may_act_as(by.role, [:surveyor]) { fail error.forbidden() }
     Surveyor {}
   }
