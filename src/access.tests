@@ -1,5 +1,6 @@
 import keys
 import server/access_test { Customer }
+import server/request_search
 import server/scenarios { anonymous }
 import server/test_db
 import ./scenes {
@@ -120,4 +121,10 @@ fn set_up(name: Str) -> Customer {
 test "no route lets a role do more than its job" {
   set_time_limit(5m)
   access_test.run(with_server, set_up, [:shared("/*")], read_rows: test_db.rows)
+}
+
+// A route that broke one of the database's rules would get a 500.
+test "no request breaks a rule, panics or gets a 500" (seed: request_search.Seed) {
+  set_time_limit(5m)
+  request_search.run(with_server, seed, set_up, requests: 250)
 }
