@@ -1,4 +1,5 @@
 import keys
+import time
 import server/scenarios { Reply, day, kill, start, wait }
 import ./scenes {
   count_turned_away, mark, move_van, new_station, new_van, planner, report_rides, ride, with_server,
@@ -69,12 +70,47 @@ test "the replay covers the last 28 whole days, each from five in the morning" {
     expect target(quay).int_at("station.riders") == 2 + 4
     expect target(quay, "?date=2027-03-06").int_at("station.riders") == 8 + 16
 
-    kill()
-    wait(day)
-    start([])
+    skip_days(1)
     expect target(quay).text_at("morning.date") == "2027-03-03"
     expect target(quay).int_at("station.riders") == 4 + 32
   })
+}
+
+fn skip_days(count: Int) {
+  kill()
+  wait(day * count)
+  start([])
+}
+
+// In each of these the clocks change early on a Sunday, so Saturday has 23 or 25 hours. Each
+// station has one dock, and riders on both sides of one morning, so its failures say where that was
+// put.
+test "days are parted at five in the morning on both sides of a change of the clocks" {
+  (days_later, saturday, sunday, monday) = each(
+    (29, "2027-03-27T04:00", "2027-03-28T03:00", "2027-03-29T03:00"),
+    (246, "2027-10-30T03:00", "2027-10-31T04:00", "2027-11-01T04:00"),
+  )
+
+  with_server(() => {
+    skip_days(days_later)  // to the Tuesday after
+    for number, morning in [saturday, sunday, monday] {
+      quay = new_station("Quay {number}", 1)
+      want_bicycles(quay, minute_before(morning), 1)
+      want_bicycles(quay, morning, 2)
+    }
+
+    working = planner().get("/targets")
+    rest = planner().get("/targets?date=2027-12-25")
+    expect [0, 1, 2].map(i => working.json_at("items.{i}.failures_by_level"))
+      == ["[1,0]", "[0,0]", "[2,1]"]
+    expect [0, 1, 2].map(i => rest.json_at("items.{i}.failures_by_level"))
+      == ["[2,1]", "[3,1]", "[1,0]"]
+  })
+}
+
+fn minute_before(at: Str) -> Text {
+  moment = time.parse("{at}:00Z") else panic("it's a time")
+  time.format(moment - 1m).first_bytes(at.size)
 }
 
 test "a return and a departure at the same instant serve each other at an empty station" {
