@@ -1,8 +1,11 @@
 #!/usr/bin/env python3
 """Runs two copies of the built server on one database, at the largest sizes that a request allows.
 
-Several docks report four weeks of rides at once and out of order. Then the stock, the targets, a
-van's plan and the dock advice are compared with a model that's written from SPEC.md and README.md.
+Several docks and vans report four weeks of rides and moves, at once and out of order. Then the
+stock, the targets, the plans and the dock advice are compared with a model that's written from
+SPEC.md and README.md.
+
+The built server reads the real clock, so a change of the clocks is tested in src/targets.tests.
 """
 import json
 import os
@@ -18,6 +21,7 @@ from datetime import datetime, timedelta, timezone
 TOKEN = "a token for this script alone"
 PORTS = [int(os.environ["PORT"]), int(os.environ["PORT"]) + 1]
 STATIONS, BICYCLES, RIDES, BATCH, CAPACITY, EXTRA_DOCKS = 200, 1500, 15_000, 1000, 200, 5
+VANS, MOVES = 3, 400
 
 # The city's clocks show about 17:00, so that no day begins while this runs.
 NOW = datetime.now(timezone.utc)
@@ -88,15 +92,32 @@ class City:
         self.docks, self.latest, self.broken = {}, {}, set()
         self.visits = defaultdict(list)
 
+    def place(self, bicycle, at, station=0, van=0):
+        self.latest[bicycle] = max(self.latest.get(bicycle, ()), (at, station, van))
+
     def ride(self, station, bicycle, kind, at):
-        place = station if kind == "return" else 0
-        self.latest[bicycle] = max(self.latest.get(bicycle, (at, place)), (at, place))
+        self.place(bicycle, at, station if kind == "return" else 0)
         self.visits[station].append((at, 1 if kind == "return" else -1))
         return {"station_id": station, "bicycle": bicycle, "kind": kind, "at": at.isoformat()}
 
+    def move(self, van, station, at, picked_up=(), dropped_off=()):
+        """With no station, the move is at the depot. No rider asked for it, so it isn't a visit."""
+        for bicycle in picked_up:
+            self.place(bicycle, at, van=van)
+        for bicycle in dropped_off:
+            self.place(bicycle, at, station or 0)
+        move = {"station_id": station, "at": at.isoformat(), "picked_up": picked_up, "dropped_off": dropped_off}
+        return f"/vans/{van}/moves", move
+
+    def docked(self, station):
+        return {bicycle for bicycle, (_, place, _) in self.latest.items() if place == station}
+
+    def aboard(self, van):
+        return {bicycle for bicycle, (_, _, place) in self.latest.items() if place == van}
+
     def stock(self, station):
         """The available bicycles, and the docks that have no broken one."""
-        here = {bicycle for bicycle, (_, place) in self.latest.items() if place == station}
+        here = self.docked(station)
         room = max(self.docks[station] - len(here & self.broken), 0)
         return min(len(here - self.broken), room), room
 
@@ -128,12 +149,24 @@ def report_a_month(city, rng):
     reports += rng.sample(reports, BATCH)
     rng.shuffle(reports)
 
+    requests = [("/rides", {"reports": reports[at:at + BATCH]}) for at in range(0, len(reports), BATCH)]
+
+    # Half of the moves are at the very instant of a bicycle's latest report, so that they tie.
+    vans = [call("POST", "/vans", {"name": f"V{number}", "capacity": CAPACITY})["id"] for number in range(VANS)]
+    moves = []
+    for _ in range(MOVES):
+        bicycles, taken = rng.sample(sorted(city.latest), 4), rng.randrange(5)
+        at = rng.choice([some_time(), city.latest[bicycles[0]][0]])
+        station = rng.choice(ids) if rng.random() < 0.9 else None
+        moves.append(city.move(rng.choice(vans), station, at, bicycles[:taken], bicycles[taken:]))
+    requests += moves + rng.sample(moves, 20)
+    rng.shuffle(requests)
+
     def send(index):
-        batch = reports[index * BATCH:(index + 1) * BATCH]
-        return call("POST", "/rides", {"reports": batch}, copy=index % 2)["recorded"]
+        return call("POST", *requests[index], copy=index % 2)["recorded"]
 
     with ThreadPoolExecutor(4) as senders:
-        assert sum(senders.map(send, range(len(reports) // BATCH))) == distinct
+        assert sum(senders.map(send, range(len(requests)))) == distinct + 4 * MOVES
 
     for station in ids:
         at, change = some_time(), rng.choice([1, -1])
@@ -145,6 +178,23 @@ def report_a_month(city, rng):
     city.broken = set(rng.sample(range(1, BICYCLES + 1), 100))
     for bicycle in city.broken:
         call("PUT", f"/bicycles/{bicycle}/condition", {"is_broken": True})
+
+
+def check_stock(city):
+    places = {each["number"]: (each["station_id"] or 0, each["van_id"] or 0) for each in every_item("/bicycles")}
+    assert places == {bicycle: (station, van) for bicycle, (_, station, van) in city.latest.items()}
+
+    stations = list(every_item("/stations"))
+    assert [found["id"] for found in stations] == list(city.docks)
+    for found in stations:
+        docks, (available, room) = city.docks[found["id"]], city.stock(found["id"])
+        assert (found["available"], found["broken"]) == (available, docks - room), found
+        assert found["free_docks"] == room - available, found
+        assert found["excess"] == max(len(city.docked(found["id"])) - docks, 0), found
+
+    for found in every_item("/vans"):
+        aboard = city.aboard(found["id"])
+        assert (found["working"], found["broken"]) == (len(aboard - city.broken), len(aboard & city.broken)), found
 
 
 def check_targets(city):
@@ -201,6 +251,7 @@ def main():
             wait_until_up(copy)
         city = City()
         report_a_month(city, random.Random(1))
+        check_stock(city)
         check_plan(city, check_targets(city))
         check_advice(city)
     finally:
