@@ -206,30 +206,72 @@ def check_targets(city):
         best = min(range(len(curve)), key=lambda level: (curve[level], abs(level - available)))
         assert found["failures_by_level"] == curve, found
         assert (found["available"], found["target"]) == (available, best), found
-        targets[station] = best
+        targets[station] = best, curve
     assert targets.keys() == city.docks.keys()
     return targets
 
 
-def check_plan(city, targets):
-    van = call("POST", "/vans", {"name": "Blue", "capacity": CAPACITY})["id"]
-    call("PUT", f"/vans/{van}/route", {"station_ids": list(city.docks)})
+def least_cost(stops, aboard, space):
+    """The fewest failures on a route, and then the least moving.
 
-    # The largest move, of which all but 20 go back to the depot.
-    spares = list(range(10**15 - 1000, 10**15))
-    for minutes, move in [(9, {"picked_up": spares}), (8, {"dropped_off": spares[20:]})]:
-        at = (NOW - timedelta(minutes=minutes)).isoformat()
-        call("POST", f"/vans/{van}/moves", {"station_id": None, "at": at, **move})
+    The server searches backward from the last stop. This drives forward, and keeps the cheapest way
+    to leave each stop with each load.
+    """
+    costs = {aboard: (0, 0)}
+    for available, target, curve in stops:
+        ways = defaultdict(list)
+        for load, (refused, moved) in costs.items():
+            for level in range(min(available, target), max(available, target) + 1):
+                taken = available - level
+                if 0 <= load + taken <= space:
+                    ways[load + taken].append((refused + curve[level], moved + abs(taken)))
+        costs = {load: min(found) for load, found in ways.items()}
+    return min(costs.values())
 
-    stops, load = call("GET", f"/vans/{van}/plan", copy=1)["stops"], 20
-    assert [stop["station_id"] for stop in stops] == list(city.docks)
-    for stop in stops:
-        available, target = city.stock(stop["station_id"])[0], targets[stop["station_id"]]
+
+def check_plan(city, targets, van, capacity, route):
+    """Returns how many more failures the plan leaves than the targets would."""
+    call("PATCH", f"/vans/{van}", {"capacity": capacity})
+    plan = call("GET", f"/vans/{van}/plan?from={route[0]}", copy=1)
+    load, broken = len(city.aboard(van)), len(city.aboard(van) & city.broken)
+    assert (plan["capacity"], plan["starting_load"]) == (capacity, load)
+    assert [stop["station_id"] for stop in plan["stops"]] == route
+
+    expected = [(city.stock(station)[0], *targets[station]) for station in route]
+    least = least_cost(expected, load - broken, capacity - broken)
+    refused = moved = 0
+    for stop, (available, target, curve) in zip(plan["stops"], expected):
         left = available - stop["pick_up"] + stop["drop_off"]
         load += available - left
-        assert 0 <= load <= CAPACITY and stop["load"] == load, stop
+        assert (stop["available"], stop["target"]) == (available, target), stop
+        assert broken <= load <= capacity and stop["load"] == load, stop
         assert min(available, target) <= left <= max(available, target), stop
-    assert sum(stop["failures_saved"] for stop in stops) > 0
+        assert stop["failures_saved"] == curve[available] - curve[left], stop
+        refused += curve[left]
+        moved += stop["pick_up"] + stop["drop_off"]
+    assert (refused, moved) == least
+    assert sum(stop["failures_saved"] for stop in plan["stops"]) > 0
+    return refused - sum(curve[target] for _, target, curve in expected)
+
+
+def check_plans(city, targets):
+    van, route = call("POST", "/vans", {"name": "Blue", "capacity": CAPACITY})["id"], list(city.docks)
+    call("PUT", f"/vans/{van}/route", {"station_ids": route})
+
+    # The largest move, of which all but 20 go back to the depot. Three of those are broken.
+    spares = list(range(10**15 - 1000, 10**15))
+    call("POST", *city.move(van, None, NOW - timedelta(minutes=9), picked_up=spares))
+    call("POST", *city.move(van, None, NOW - timedelta(minutes=8), dropped_off=spares[20:]))
+    for bicycle in spares[:3]:
+        call("PUT", f"/bicycles/{bicycle}/condition", {"is_broken": True})
+        city.broken.add(bicycle)
+
+    check_plan(city, targets, van, CAPACITY, route)
+
+    # A small van can't serve every stop, so its plan has to choose.
+    call("POST", *city.move(van, None, NOW - timedelta(minutes=7), dropped_off=spares[5:20]))
+    assert check_plan(city, targets, van, 8, route) > 0
+    assert check_plan(city, targets, van, 5, route[STATIONS // 2:]) > 0
 
 
 def check_advice(city):
@@ -252,7 +294,7 @@ def main():
         city = City()
         report_a_month(city, random.Random(1))
         check_stock(city)
-        check_plan(city, check_targets(city))
+        check_plans(city, check_targets(city))
         check_advice(city)
     finally:
         for server in servers:
