@@ -29,6 +29,11 @@ data Prospect {
 
 // Docks are there on every kind of day, and each kind starts from its own best level.
 fn prospect(edit tx: Tx, station: Station, extra: ExtraDocks, recent: [PastDay]) -> Prospect {
+  // The advice never says that docks would do harm, or save more riders than are turned away.
+  claim if succeeds {
+    result.station_id == station.id and 0 <= result.failures_saved <= result.failures_now
+  }
+
   (stock, visits) = (station.stock(), history.visits(edit tx, station.id, recent))
   gains = Kind.all.map(kind => {
     var comparable = List<Day>()
@@ -51,6 +56,17 @@ fn prospect(edit tx: Tx, station: Station, extra: ExtraDocks, recent: [PastDay])
 
 data Advice is Json { extra_docks: Int, days_replayed: List<Date>, stations: List<Prospect> }
 
+fn ranked(prospects: [Prospect]) -> List<Prospect> {
+  claim is_permutation(result, prospects)
+  claim every i in 1..result.size {
+    (above, below) = (result[i - 1], result[i])
+    above.failures_saved > below.failures_saved
+      or (above.failures_saved == below.failures_saved and above.station_id <= below.station_id)
+  }
+
+  prospects.sorted_by(each => (-each.failures_saved, each.station_id))
+}
+
 fn rank_stations(_: Planner, edit tx: Tx, question: Question) -> Advice {
   recent = history.recent_days(edit tx)
   prospects = tx.all<Station>("select * from {stations.rows()} every_station")
@@ -59,6 +75,6 @@ fn rank_stations(_: Planner, edit tx: Tx, question: Question) -> Advice {
   Advice {
     extra_docks: question.extra_docks,
     days_replayed: recent.map(day => day.date),
-    stations: prospects.sorted_by(each => (-each.failures_saved, each.station_id)),
+    stations: ranked(prospects),
   }
 }

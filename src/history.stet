@@ -68,9 +68,18 @@ pub fn visits(edit tx: Tx, station_id: Int, past: [PastDay]) -> List<Day> {
     order by at, wanted desc
     """)
 
-  past.map(day => {
-    from = timed.partition_point(visit => visit.at < day.from)
-    until = timed.partition_point(visit => visit.at < day.until)
-    timed[from..until].map(visit => Visit { wanted: visit.wanted, people: visit.people })
-  })
+  past.map(day => visits_on(day, timed))
+}
+
+fn TimedVisit.visit(self) -> Visit { Visit { wanted: @wanted, people: @people } }
+
+fn visits_on(day: PastDay, timed: [TimedVisit]) -> Day {
+  // If they come in order, the day gets all of its own visits and no others.
+  claim if every i in 0..timed.size, j in i..timed.size { timed[i].at <= timed[j].at } {
+    result == timed.filter(each => day.from <= each.at < day.until).map(each => each.visit())
+  }
+
+  from = timed.partition_point(each => each.at < day.from)
+  until = timed.partition_point(each => each.at < day.until)
+  timed[from..until].map(each => each.visit())
 }
