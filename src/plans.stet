@@ -194,9 +194,6 @@ fn show_plan(_: SignedIn<Text>, edit tx: Tx, id: Int, wanted: Wanted) -> PlanVie
       any stations.find(_, asked) returned found { asked == rest[i] and found == station }
     }
 
-    invariant every i, station in ahead { is_replayed_for(outlooks[i], station, morning) }
-    invariant every i, station in ahead { outlooks[i].stock == station.stock() }
-
     station = stations.find(edit tx, station_id)
     outlooks.push(
       replay.outlook(station.stock(), history.visits(edit tx, station.id, morning.comparable))

@@ -146,8 +146,10 @@ fn best_level(failures: [Int], now: Size) -> Size {
 
   var best = now
   for level in 0..failures.size {
-    // The best so far is at least as good as every level that has been tried.
+    // The best so far is one of the levels.
     invariant best < failures.size
+
+    // It's at least as good as every level that has been tried.
     invariant every tried in 0..level { is_no_worse(failures, now, best, tried) }
 
     if (failures[level], (level - now).abs()) < (failures[best], (best - now).abs()) {
