@@ -24,6 +24,8 @@ SPEC.md is a short brief. These are the choices that it leaves open, and the ans
 5. A driver is never told to pick up a bicycle that isn't available, or to drop one where there's no
    free dock.
 6. Only those whose job it is can report a ride, a van move, a broken bicycle or a count.
+7. No station is worse off for a van's planned visit.
+8. Only planners can tell who has an account. A token is shown once, and is never stored.
 
 ## Other rules
 **Stock**

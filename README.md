@@ -64,27 +64,54 @@ and a `next` to pass as `?after=`. A write may carry an `Idempotency-Key` header
 with an `error`.
 
 ## What's proved, and what's only tested
+The proofs start from what the database returns: a station's docks and its counts of working and
+broken bicycles, a van's capacity and counts, its route, and the visits on the days to replay. Those
+that name a route end at the numbers in its reply, before the library writes them as JSON. The others
+are about one step, and that the routes use it is only tested.
+
 Proved, for every input:
-- Given the working and broken bicycles at a station, a broken one takes a dock and is never
-  available, and the available, broken and free docks add up to the station's docks.
-- Given a station's stock and the days to replay, no level that fits beside the broken bicycles has
-  fewer failures than the target, and none with as few takes less moving.
-- Given a van's load and its stations' replays, the planned load stays between zero and the van's
-  capacity at every stop. No stop picks up more than is available, or drops off more than there are
-  free docks for, or needs a broken bicycle to be dropped off. No other plan that only moves stations
-  toward their targets leaves fewer failures.
-- Given the days to replay, the dock advice compares the best starting level now with the best one
-  after the docks are added, and more docks never mean more failures.
+- **Stock** (`GET /stations` and `/stations/:id`). A broken bicycle takes a dock and is never
+  available. The available, broken and free docks add up to the station's docks, and any other
+  bicycle on record there is shown as excess.
+- **Targets** (`GET /targets` and `/stations/:id/target`). The failures shown are those of a replay
+  of that station's visits. No level that fits beside the broken bicycles has fewer than the target,
+  and none with as few takes less moving.
+- **Plans** (`GET /vans/:id/plan`). The stops are the rest of the van's route, in order, with the
+  same targets. The load starts as what's on the van, and stays between zero and its capacity at
+  every stop. No stop picks up more than is available, drops off more than there are free docks for,
+  or needs a broken bicycle to be dropped off. Each stop saves at least as many failures as it moves
+  bicycles, so no station is worse off. No other plan that only moves stations toward their targets
+  leaves fewer failures, or as few with less moving.
+- **Days.** Given a station's visits in order of time, and a day's start and end, that day gets all
+  the visits between them and no others.
+- **Dock advice.** For one set of days, the comparison is of the best starting level now with the
+  best after the docks are added. A station's saving is never negative or more than its failures.
+  The ranking puts the largest saving first, then goes by id, and drops no station.
+- **Roles.** Given the caller's role, each of the checks for a dock, a mechanic, a van's crew and a
+  surveyor admits exactly those roles and planners. No other role ranks as high as a planner.
+
+The proofs are about replies that are given. That a valid request gets one is only tested.
+
+Checked by the database at run time, whoever writes, and tested by sending it such writes:
+- A bicycle's stored place is the one that its latest report gives. The migration that adds this
+  rule creates triggers, and stops the server if a stored place is already wrong.
+- A report is never changed, deleted or stored twice. A ride has no van, and a van move has one.
+- A bicycle is never in two places, and a station is never on two routes or twice on one.
 
 Only tested:
-- Finding where each bicycle is, from reports that come late, twice or at once, and counting them.
-- Choosing the comparable days, and reading their rides and counts.
-- Ranking the dock advice, and putting the answers above into replies.
-- Who may call each route.
+- Saving each report as it was sent, when they come late, twice or at once, and the SQL that counts
+  the bicycles at a station or on a van.
+- Where a day begins, even across a change of the clocks, which days are comparable, and the SQL
+  that reads their rides and counts in order.
+- Adding up the dock advice over the two kinds of day, the `riders` and `morning` in a reply, and
+  the replies of the other routes.
+- Signing in, and who may call each route. The test takes its routes from the server, so a new one
+  has to refuse everyone but planners until it's listed in src/access.tests.
+- That only planners can tell who has an account, and that a token isn't stored or shown again.
 
-test/city.py runs two copies of the built server, and compares their answers with a separate model.
-The database refuses a report that's stored twice, a bicycle in two places and a station on two
-routes.
+test/city.py runs two copies of the built server, and compares their stock, targets, plans and advice
+with a separate model.
 
 With 2,000 stations and six million reports on four cores, a plan of 200 stops took half a second and
-the dock advice took six seconds, in under 100 MB.
+the dock advice took six seconds, in under 100 MB. With a million reports, a batch of 1,000 rides
+took 90 ms, of which the database's check of the places was about 35.
