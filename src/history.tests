@@ -1,0 +1,45 @@
+// What happens to other callers while replays are running. A statement takes none of a test's time,
+// so these slow the database down, until a replay takes as long as it would in a large city.
+import keys
+import tasks
+import server/db { Schema }
+import server/scenarios { set_peer, wait }
+import server/test_db
+import ./database
+import ./main
+import ./scenes { hire, planner, report_rides, ride }
+
+with scenarios, Keys, keys.KeyChecks = scenes.server_keys()
+
+// There are 40 stations, and van 1 visits them all.
+fn with_city(scene: fn()) {
+  rows: [Sql] = [
+    "insert into station (name, docks) select 'Station ' || n, 5 from generate_series(1, 40) n",
+    "insert into van (name, capacity) values ('Blue', 5)",
+    "insert into stop (station_id, van_id, position) select id, 1, id - 1 from station",
+  ]
+
+  test_db.run(
+    main.main,
+    database.Migrations.steps,
+    settings: ["CITY_TIME_ZONE=UTC"],
+    inserts: rows,
+    scene,
+  )
+}
+
+test "a ride is recorded while planners wait for the dock advice" {
+  with_city(() => {
+    dock = hire(:dock)
+    set_peer("sql", :slow(1s))
+    (_, reply) = tasks.all(
+      () => tasks.map_index(16, _ => planner().get("/dock-advice")),
+      () => {
+        wait(10s)
+        report_rides(dock, [ride(1, 1, "return", "2027-03-01T08:00")])
+      },
+    )
+
+    expect reply.status() == 200
+  })
+}
