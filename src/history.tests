@@ -7,7 +7,7 @@ import server/scenarios { set_peer, wait }
 import server/test_db
 import ./database
 import ./main
-import ./scenes { hire, planner, report_rides, ride }
+import ./scenes { count_turned_away, hire, mark, move_van, planner, report_rides, ride }
 
 with scenarios, Keys, keys.KeyChecks = scenes.server_keys()
 
@@ -41,5 +41,32 @@ test "a ride is recorded while planners wait for the dock advice" {
     )
 
     expect reply.status() == 200
+  })
+}
+
+test "however many replays one account asks for, everyone else can do their job" {
+  path = each("/dock-advice", "/targets", "/stations/1/target", "/vans/1/plan")
+  with_city(() => {
+    (dock, mechanic, surveyor, driver) =
+      (hire(:dock), hire(:mechanic), hire(:surveyor), hire(:driver))
+    set_peer("sql", :slow(1s))
+
+    at = "2027-03-01T08:00"
+    (_, replies) = tasks.all(
+      () => tasks.map_index(100, _ => planner().get(path)),
+      () => {
+        wait(10s)
+        tasks.map_index(6, job => match job {
+          0 => report_rides(dock, [ride(1, 1, "return", at)])
+          1 => mark(mechanic, 2, true)
+          2 => count_turned_away(surveyor, 1, at, "dock", 1)
+          3 => move_van(driver, 1, 1, at, picked_up: [3])
+          4 => driver.get("/stations/1")
+          else => driver.with_timeout(30s).get("/vans/1/plan?from=38")  // It takes 13 s alone.
+        })
+      },
+    )
+
+    expect replies.map(reply => reply.end) == List.filled(6, :status(200))
   })
 }

@@ -9,12 +9,14 @@ import tzdata
 import server/config
 import server/db { Db, Tx }
 import server/http
+import server/slots
 import ./access { Role }
 import ./accounts
 import ./advice
 import ./bicycles
 import ./calendar
 import ./database
+import ./history
 import ./plans
 import ./rides
 import ./stations
@@ -22,6 +24,9 @@ import ./surveys
 import ./targets
 import ./van_routes
 import ./vans
+
+// No route reads a station's history until it has one of a limited number of turns.
+claim before history.visits(_, _, _) inside slots.run_when_free { true }
 
 fn add_routes(edit router: http.Router<Text>) {
   accounts.add_routes(edit router)
