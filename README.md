@@ -63,6 +63,10 @@ Times are RFC 3339. Failures are totals over all the days replayed. A list gives
 and a `next` to pass as `?after=`. A write may carry an `Idempotency-Key` header. A refusal is JSON
 with an `error`.
 
+Targets, plans and the dock advice take turns: each copy replays six at once, and two for any one
+account. One that has waited a minute gets 503 with the code `busy`. That leaves most of the 16
+database connections for reports, so don't lower `SQL_POOL`.
+
 ## What's proved, and what's only tested
 The proofs start from what the database returns: a station's docks and its counts of working and
 broken bicycles, a van's capacity and counts, its route, and the visits on the days to replay. Those

@@ -12,7 +12,11 @@ import ./replay
 import ./stations { Station }
 
 pub fn add_routes(edit router: http.Router<Text>) {
-  router.with(history.replay_limits, group => group.query("GET /dock-advice", rank_stations))
+  router.with(history.replay_limits, group => {
+    group.read("GET /dock-advice", (_: Planner, question: Question) => {
+      history.in_turn(tx => rank_stations(edit tx, question))
+    })
+  })
 }
 
 type ExtraDocks = Int where 1 <= it <= 500
@@ -67,7 +71,7 @@ fn ranked(prospects: [Prospect]) -> List<Prospect> {
   prospects.sorted_by(each => (-each.failures_saved, each.station_id))
 }
 
-fn rank_stations(_: Planner, edit tx: Tx, question: Question) -> Advice {
+fn rank_stations(edit tx: Tx, question: Question) -> Advice {
   recent = history.recent_days(edit tx)
   prospects = tx.all<Station>("select * from {stations.rows()} every_station")
     .map(station => prospect(edit tx, station, question.extra_docks, recent))

@@ -70,3 +70,16 @@ test "however many replays one account asks for, everyone else can do their job"
     expect replies.map(reply => reply.end) == List.filled(6, :status(200))
   })
 }
+
+test "a replay that waits a minute for its turn is refused, and can be asked for again" {
+  with_city(() => {
+    client = planner().with_timeout(3m)
+    set_peer("sql", :slow(1s))
+
+    // An account's replays run two at a time, and each of these takes about 45 s.
+    replies = tasks.map_index(5, _ => client.get("/dock-advice"))
+    expect replies.map(reply => reply.status()).sorted() == [200, 200, 200, 200, 503]
+    expect replies.any(reply => reply.contains(`"code":"busy"`))
+    expect client.get("/dock-advice").status() == 200
+  })
+}

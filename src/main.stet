@@ -26,7 +26,7 @@ import ./van_routes
 import ./vans
 
 // No route reads a station's history until it has one of a limited number of turns.
-claim before history.visits(_, _, _) inside slots.run_when_free { true }
+claim before history.visits(_, _, _) inside history.in_turn { true }
 
 fn add_routes(edit router: http.Router<Text>) {
   accounts.add_routes(edit router)
@@ -68,18 +68,20 @@ pub fn main() {
   var opened = db.open_from_settings(db.all_serializable())
   opened.migrate<database.Migrations>()
 
-  // Up to four cores serve requests. They share what's created above, and the database's
-  // connections.
-  cores.each(config.core_count(port), _ => {
-    with Db = opened, settings.Given = settings.give(city_zone) {
-      http.serve(
-        host,
-        port,
-        http_config,
-        request => access.sign_in(request, admin_token),
-        http.json_errors,
-        add_routes,
-      )
-    }
-  })
+  // Up to four cores serve requests. They share what's created above, the database's connections,
+  // and the turns for replays.
+  with slots.Slots = slots.SlotTable.new() {
+    cores.each(config.core_count(port), _ => {
+      with Db = opened, settings.Given = settings.give(city_zone) {
+        http.serve(
+          host,
+          port,
+          http_config,
+          request => access.sign_in(request, admin_token),
+          http.json_errors,
+          add_routes,
+        )
+      }
+    })
+  }
 }
