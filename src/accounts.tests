@@ -47,3 +47,10 @@ test "a token is shown once, and isn't stored" {
     expect test_db.read_rows().all(row => not row.value.contains(token))
   })
 }
+
+test "a planner isn't told that the admin's token has ended while it still works" {
+  with_server(() => {
+    expect hire(:planner).delete("/accounts/1/token").status() == 409
+    expect planner().get("/accounts").status() == 200
+  })
+}
