@@ -2,7 +2,7 @@ import keys
 import server/scenarios { anonymous }
 import server/test_db
 import server/two_worlds
-import ./scenes { hire, planner, with_server }
+import ./scenes { admin_token, hire, planner, with_server, with_token }
 
 with scenarios, Keys, keys.KeyChecks = scenes.server_keys()
 
@@ -52,5 +52,41 @@ test "a planner isn't told that the admin's token has ended while it still works
   with_server(() => {
     expect hire(:planner).delete("/accounts/1/token").status() == 409
     expect planner().get("/accounts").status() == 200
+  })
+}
+
+type AccountId = Int where 1 <= it <= 3
+data Order { account: AccountId, is_replacing: Bool }
+type Orders = List<Order> where it.size <= 5
+data Issued { account: Int, token: Text, should_work: Bool = true }
+
+test "a token works until a planner is told that it's ended or replaced, and no longer" (
+  orders: Orders,
+) {
+  set_time_limit(5m)
+  with_server(() => {
+    _ = (hire(:driver), hire(:planner))
+    boss = hire(:planner)
+    var issued: List<Issued> = [Issued { account: 1, token: admin_token }]
+    for order in orders {
+      path = "/accounts/{order.account}/token"
+      reply = if order.is_replacing { boss.post(path, "") } else { boss.delete(path) }
+      if reply.status() < 300 {
+        for edit earlier in issued {
+          if earlier.account == order.account { earlier.should_work = false }
+        }
+
+        if order.is_replacing {
+          issued.push(Issued { account: order.account, token: reply.text_at("token") })
+        }
+      } else {
+        expect order.account == 1
+      }
+
+      for one in issued {
+        status = with_token("holder", one.token).get("/vans").status()
+        expect status == if one.should_work { 200 } else { 401 }
+      }
+    }
   })
 }

@@ -9,7 +9,7 @@ import ./access { Role }
 import ./database
 import ./main
 
-const admin_token: Str = "the admin's token for tests"
+pub const admin_token: Str = "the admin's token for tests"
 
 // The test database accepts any client, so its password is empty.
 pub fn server_keys() -> FakeKeys {
@@ -25,7 +25,7 @@ pub fn with_server(scene: fn()) {
   )
 }
 
-fn with_token(name: Str, token: Str) -> TestClient {
+pub fn with_token(name: Str, token: Str) -> TestClient {
   as_user(name).with_header("authorization", "Bearer {token}")
 }
 
