@@ -27,6 +27,7 @@ SPEC.md is a short brief. These are the choices that it leaves open, and the ans
 7. No station is worse off for a van's planned visit.
 8. Only planners can tell who has an account. A token is shown once, and is never stored.
 9. However many replays one account asks for, reports are still saved and others get their plans.
+10. Once a planner is told that a token is ended or replaced, it no longer works.
 
 ## Other rules
 **Stock**

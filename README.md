@@ -13,7 +13,7 @@ It creates its own tables, and several copies may share them.
     tmp/main &
 
 It listens on 127.0.0.1:8080, unless `HOST` and `PORT` say otherwise. `HOSTS` lists the names that it
-answers to. `ADMIN_TOKEN` signs in the first planner.
+answers to. `ADMIN_TOKEN` signs in the first planner, and only changing it ends that token.
 
 Here a week ago four people found the hill empty, and three found the quay full:
 
@@ -57,7 +57,7 @@ each dock system, mechanic, surveyor and driver.
 | `PUT /vans/:id/route` | planner | `station_ids` in driving order, up to 200 |
 | `PUT /calendar/:date` | planner | `kind` (`working` or `rest`), as for a public holiday |
 | `GET /accounts`, `POST /accounts` | planner | `name`, and `role` (`dock`, `mechanic`, `surveyor`, `driver` or `planner`) |
-| `POST`, `DELETE /accounts/:id/token` | planner | Gives a new token in place of the last, or ends it |
+| `POST`, `DELETE /accounts/:id/token` | planner | Gives a new token in place of the last, or ends it. Account 1 gets 409, since its token is `ADMIN_TOKEN` |
 
 Times are RFC 3339. Failures are totals over all the days replayed. A list gives up to 100 `items`,
 and a `next` to pass as `?after=`. A write may carry an `Idempotency-Key` header. A refusal is JSON

@@ -30,8 +30,8 @@ fn every_route() -> List<Case> {
     },
     Case { route: "GET /accounts", allowed: [] },
     Case { route: "POST /accounts", allowed: [], body: `{"name":"Ann","role":"planner"}` },
-    Case { route: "POST /accounts/1/token", allowed: [] },
-    Case { route: "DELETE /accounts/1/token", allowed: [] },
+    Case { route: "POST /accounts/2/token", allowed: [] },
+    Case { route: "DELETE /accounts/2/token", allowed: [] },
     Case { route: "POST /stations", allowed: [], body: `{"name":"Hill","docks":5}` },
     Case { route: "PATCH /stations/1", allowed: [], body: `{"docks":6}` },
     Case { route: "POST /vans", allowed: [], body: `{"name":"Red","capacity":5}` },
@@ -56,7 +56,7 @@ fn every_route() -> List<Case> {
 
 test "each route is open to the roles whose job it is, and to nobody else" {
   with_server(() => {
-    _ = (new_station("Quay", 5), new_van("Blue", 5))
+    _ = (new_station("Quay", 5), new_van("Blue", 5), hire(:dock))  // Account 2 sends nothing.
     clients = Role.all.map(role => hire(role))
     for case in every_route() {
       (method, rest) = case.route.cut(' ')

@@ -1,4 +1,5 @@
 // Planners add accounts, and hand out their tokens.
+import error
 import json { Json }
 import sql { Row }
 import server/auth
@@ -36,8 +37,19 @@ fn add_account(planner: Planner, edit tx: Tx, new: NewAccount) -> Created<Added>
     """)))
 }
 
+// No request can end the admin's token, so none may seem to.
+fn check_token_is_stored(id: Int) {
+  if id == access.admin_id {
+    fail error.conflict(
+      "that account's token is ADMIN_TOKEN, so change the setting and restart",
+      code: "token_is_a_setting",
+    )
+  }
+}
+
 // The account's last token stops working. `must_change` fails with 404 if no row matches.
 fn replace_token(planner: Planner, edit tx: Tx, id: Int) -> http.Response {
+  check_token_is_stored(id)
   token = auth.new_token()
   tx.must_change(
     "update {access.accounts_for(planner)} set token_hash = {token.hash} where id = {id}"
@@ -46,5 +58,6 @@ fn replace_token(planner: Planner, edit tx: Tx, id: Int) -> http.Response {
 }
 
 fn end_token(planner: Planner, edit tx: Tx, id: Int) {
+  check_token_is_stored(id)
   tx.must_change("update {access.accounts_for(planner)} set token_hash = null where id = {id}")
 }

@@ -128,6 +128,15 @@ pub Migrations is db.Schema {
     ).ignorable(),
     db_rules.on_update("report_is_never_changed", "movement", "false").ignorable(),
     db_rules.on_delete("report_is_never_withdrawn", "movement", "false").ignorable(),
+
+    // A second token for the admin would outlast a change of ADMIN_TOKEN.
+    db.step(
+      "admin_has_no_stored_token",
+      """
+        update account set token_hash = null where id = 1;
+        alter table account add constraint admin_has_no_stored_token check (id <> 1 or token_hash is null)
+        """,
+    ).ignorable(),
   ]
 }
 

@@ -161,3 +161,22 @@ test "a database that's already in use takes on the rules" {
     },
   )
 }
+
+test "a token that was stored for the admin is ended, and everyone else's is kept" {
+  rows: [Sql] = [
+    "update account set token_hash = 'first'",
+    "insert into account (name, role, token_hash) values ('Ann', 'planner', 'second')",
+  ]
+
+  test_db.run(
+    main.main,
+    Migrations.steps[..14],
+    settings: ["CITY_TIME_ZONE=UTC"],
+    inserts: rows,
+    () => {
+      expect test_db.rows("select name from account where token_hash is not null") == [["Ann"]]
+      expect outcome("update account set token_hash = 'third' where id = 1")
+        == "admin_has_no_stored_token"
+    },
+  )
+}
