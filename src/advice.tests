@@ -46,3 +46,21 @@ test "a station that a van can prepare for each kind of day needs no docks, unti
     expect planner().get("/dock-advice").int_at("stations.0.broken") == 1
   })
 }
+
+test "new docks save nobody if the station's broken bicycles would take them all" {
+  with_server(() => {
+    quay = new_station("Quay", 4)
+    for bicycle in 1..=4 {
+      _ = report_rides(planner(), [ride(quay, bicycle, "return", "2027-03-01T08:00")])
+      _ = mark(planner(), bicycle, true)
+    }
+
+    crowd(quay, "2027-02-24", "bicycle", 10)
+    _ = planner().patch("/stations/{quay}", `{"docks":1}`)
+    expect ranking("?extra_docks=3") == [[quay, 10, 0]]
+    expect ranking("?extra_docks=5") == [[quay, 10, 2]]
+
+    _ = planner().patch("/stations/{quay}", `{"docks":6}`)
+    expect ranking()[0][1] == 10 - 2
+  })
+}
