@@ -38,6 +38,12 @@ fn prospect(edit tx: Tx, station: Station, extra: ExtraDocks, recent: [PastDay])
     result.station_id == station.id and 0 <= result.failures_saved <= result.failures_now
   }
 
+  // It compares the station as it is with the station as it would be, broken bicycles and all.
+  claim every replay.gain(days: days) returned gain {
+    replay.is_fewest(gain.failures_now, days, station.unblocked_docks())
+      and replay.is_fewest(gain.failures_with_more, days, station.unblocked_docks_with(extra))
+  }
+
   (stock, visits) = (station.stock(), history.visits(edit tx, station.id, recent))
   gains = Kind.all.map(kind => {
     var comparable = List<Day>()

@@ -243,7 +243,7 @@ pub fn gain(stock: Stock, extra: Size, days: [Day]) -> Gain {
   Gain { failures_now: fewest(room, days), failures_with_more: fewest(room + extra, days) }
 }
 
-spec fn is_fewest(failures: Int, days: [Day], room: Int) -> Bool {
+pub spec fn is_fewest(failures: Int, days: [Day], room: Int) -> Bool {
   (every start in 0..=room { failures <= failures_over(days, room, start) })
     and any start in 0..=room { failures == failures_over(days, room, start) }
 }

@@ -26,6 +26,10 @@ pub data Station is Row { id: Int, name: Name, docks: Docks, working: Size, brok
 pub spec fn Station.unblocked_docks(self) -> Int { max(@docks - @broken, 0) }
 pub spec fn Station.available(self) -> Int { min(@working, @unblocked_docks()) }
 
+pub spec fn Station.unblocked_docks_with(self, extra: Int) -> Int {
+  max(@docks + extra - @broken, 0)
+}
+
 pub fn Station.stock(self) -> Stock { stock.fill(@docks, @working, @broken) }
 
 pub fn rows() -> sql.Rows<Station> {
