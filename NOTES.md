@@ -40,7 +40,8 @@ SPEC.md is a short brief. These are the choices that it leaves open, and the ans
 - A report or a count that's more than five minutes ahead of the server's clock is refused. One bad
   report refuses its whole batch. Reports are kept for good, and can't be withdrawn.
 - A mechanic's mark takes effect when it's received, and stays with the bicycle wherever it goes.
-- At a station with too many bicycles on record, the broken ones get their docks first.
+- At a station with too many bicycles on record, the broken ones get their docks first, and
+  the dock advice gives them new docks first too.
 
 **The replay**
 - A day runs from 05:00 to 05:00 on the city's clocks. Saturday and Sunday are rest days, unless a

@@ -45,13 +45,16 @@ fn prospect(edit tx: Tx, station: Station, extra: ExtraDocks, recent: [PastDay])
   }
 
   (stock, visits) = (station.stock(), history.visits(edit tx, station.id, recent))
+
+  // Broken bicycles that have no dock now would get the new ones first.
+  new_room = max(extra - (station.broken - stock.broken), 0)
   gains = Kind.all.map(kind => {
     var comparable = List<Day>()
     for i, day in recent {
       if day.kind == kind { comparable.push(visits[i]) }
     }
 
-    replay.gain(stock, extra, comparable)
+    replay.gain(stock, new_room, comparable)
   })
 
   Prospect {

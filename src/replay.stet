@@ -225,7 +225,7 @@ proof fn slope_rises_on_a_day(visits: [Visit], room: Int, low: Int, high: Int) {
 
 pub data Gain { failures_now: Int, failures_with_more: Int }
 
-// Compares the station's best starting level now with its best once it has `extra` more docks.
+// Compares the station's best starting level now with its best once it has `extra` more room.
 pub fn gain(stock: Stock, extra: Size, days: [Day]) -> Gain {
   claim is_fewest(result.failures_now, days, stock.available + stock.free)
   claim is_fewest(result.failures_with_more, days, stock.available + stock.free + extra)

@@ -115,10 +115,10 @@ class City:
     def aboard(self, van):
         return {bicycle for bicycle, (_, _, place) in self.latest.items() if place == van}
 
-    def stock(self, station):
+    def stock(self, station, extra_docks=0):
         """The available bicycles, and the docks that have no broken one."""
         here = self.docked(station)
-        room = max(self.docks[station] - len(here & self.broken), 0)
+        room = max(self.docks[station] + extra_docks - len(here & self.broken), 0)
         return min(len(here - self.broken), room), room
 
     def curve(self, station, working, extra_docks=0):
@@ -126,7 +126,7 @@ class City:
         for at, change in sorted(self.visits[station], key=lambda visit: (visit[0], -visit[1])):
             if 1 <= (day_of(NOW) - day_of(at)).days <= 28 and is_working(day_of(at)) == working:
                 days[day_of(at)].append(change)
-        room = self.stock(station)[1] + extra_docks
+        room = self.stock(station, extra_docks)[1]
         return [failures(days.values(), room, level) for level in range(room + 1)]
 
 
