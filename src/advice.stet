@@ -3,20 +3,16 @@ import json { Json }
 import time { Date }
 import server/db { Tx }
 import server/http
-import server/verbs { Verbs }
 import ./access { Planner }
 import ./days { Kind }
 import ./demand { Day }
 import ./history { PastDay }
 import ./replay
 import ./stations { Station }
+import ./turns
 
 pub fn add_routes(edit router: http.Router<Text>) {
-  router.with(history.replay_limits, group => {
-    group.read("GET /dock-advice", (_: Planner, question: Question) => {
-      history.in_turn(tx => rank_stations(edit tx, question))
-    })
-  })
+  turns.add_replay(edit router, "GET /dock-advice", rank_stations)
 }
 
 type ExtraDocks = Int where 1 <= it <= 500
@@ -80,7 +76,7 @@ fn ranked(prospects: [Prospect]) -> List<Prospect> {
   prospects.sorted_by(each => (-each.failures_saved, each.station_id))
 }
 
-fn rank_stations(edit tx: Tx, question: Question) -> Advice {
+fn rank_stations(_: Planner, edit tx: Tx, question: Question) -> Advice {
   recent = history.recent_days(edit tx)
   prospects = tx.all<Station>("select * from {stations.rows()} every_station")
     .map(station => prospect(edit tx, station, question.extra_docks, recent))

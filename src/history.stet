@@ -6,32 +6,10 @@ import sql { Row }
 import time { Date }
 import zone { Zone }
 import server/db { Tx }
-import server/http
-import server/marks
-import server/slots
 import ./access
 import ./calendar
 import ./days { Kind }
 import ./demand { Day, People, Visit, Wanted }
-
-// A replay reads weeks of rides for each of many stations, which takes longer than most requests.
-pub const replay_limits = http.Options { time_limit: 2m, cpu: 2s }
-
-// It holds one of the 14 connections that transactions share for all that time. So only a few run
-// at once, which leaves the rest for reports, and no one account may take every turn.
-const replays_at_once = 6
-const replays_per_account = 2
-
-// Runs `replay` on one snapshot of the database, once it has a turn.
-pub fn in_turn<R>(replay: marks.Snapshot<Tx, R>) -> R {
-  slots.run_when_free(
-    "replays",
-    () => replays_at_once,
-    1m,
-    max_per_tenant: replays_per_account,
-    () => db.snapshot(replay),
-  ) else fail error.unavailable("too many replays are waiting", code: "busy")
-}
 
 pub data PastDay { date: Date, kind: Kind, from: Moment, until: Moment }
 

@@ -22,11 +22,12 @@ import ./rides
 import ./stations
 import ./surveys
 import ./targets
+import ./turns
 import ./van_routes
 import ./vans
 
 // No route reads a station's history until it has one of a limited number of turns.
-claim before history.visits(_, _, _) inside history.in_turn { true }
+claim before history.visits(_, _, _) inside turns.in_turn { true }
 
 fn add_routes(edit router: http.Router<Text>) {
   accounts.add_routes(edit router)

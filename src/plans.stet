@@ -5,20 +5,16 @@ import json { Json }
 import time { Date }
 import server/db { Tx }
 import server/http { SignedIn }
-import server/verbs { Verbs }
 import ./history { Morning, MorningView }
 import ./loading { Cargo }
 import ./replay { Outlook }
 import ./stations { Station }
+import ./turns
 import ./van_routes
 import ./vans { Van }
 
 pub fn add_routes(edit router: http.Router<Text>) {
-  router.with(history.replay_limits, group => {
-    group.read("GET /vans/:id/plan", (_: SignedIn<Text>, id: Int, wanted: Wanted) => {
-      history.in_turn(tx => show_plan(edit tx, id, wanted))
-    })
-  })
+  turns.add_replay(edit router, "GET /vans/:id/plan", show_plan)
 }
 
 // `from` is the station that the van comes to next, if it has already been to those before it.
@@ -151,7 +147,7 @@ spec fn is_replayed_for(outlook: Outlook, station: Station, morning: Morning) ->
   }
 }
 
-fn show_plan(edit tx: Tx, id: Int, wanted: Wanted) -> PlanView {
+fn show_plan(_: SignedIn<Text>, edit tx: Tx, id: Int, wanted: Wanted) -> PlanView {
   // The plan is made for this van as it was read, and for the rest of its route in order.
   claim before stop_views(cargo, _, _) {
     any vans.find(_, asked) returned van {

@@ -3,23 +3,16 @@ import json { Json }
 import time { Date }
 import server/db { Tx }
 import server/http { SignedIn }
-import server/verbs { Verbs }
 import ./database { Paging }
 import ./demand { Day }
 import ./history { Morning, MorningView }
 import ./replay
 import ./stations { Station }
+import ./turns
 
 pub fn add_routes(edit router: http.Router<Text>) {
-  router.with(history.replay_limits, group => {
-    group.read("GET /targets", (_: SignedIn<Text>, when: When, paging: Paging) => {
-      history.in_turn(tx => list_targets(edit tx, when, paging))
-    })
-
-    group.read("GET /stations/:id/target", (_: SignedIn<Text>, id: Int, when: When) => {
-      history.in_turn(tx => show_target(edit tx, id, when))
-    })
-  })
+  turns.add_replay(edit router, "GET /targets", list_targets)
+  turns.add_replay(edit router, "GET /stations/:id/target", show_target)
 }
 
 data Target is Json {
@@ -80,7 +73,7 @@ data When is http.Query { date: Date? = none }
 
 data OneTarget is Json { morning: MorningView, station: Target }
 
-fn show_target(edit tx: Tx, id: Int, when: When) -> OneTarget {
+fn show_target(_: SignedIn<Text>, edit tx: Tx, id: Int, when: When) -> OneTarget {
   claim if succeeds {
     any stations.find(_, asked) returned station {
       any history.morning(_, date) returned morning {
@@ -97,7 +90,7 @@ fn show_target(edit tx: Tx, id: Int, when: When) -> OneTarget {
 data Targets { morning: MorningView, items: List<Target>, next: Text? }
 Targets is Json { writes_null = true }
 
-fn list_targets(edit tx: Tx, when: When, paging: Paging) -> Targets {
+fn list_targets(_: SignedIn<Text>, edit tx: Tx, when: When, paging: Paging) -> Targets {
   claim if succeeds {
     any Tx.page<Station>(_, _, _, _) returned page {
       any history.morning(_, date) returned morning {

@@ -1,6 +1,7 @@
 // What happens to other callers while replays are running. A statement takes none of a test's time,
 // so these slow the database down, until a replay takes as long as it would in a large city.
 import keys
+import sql
 import tasks
 import server/db { Schema }
 import server/scenarios { set_peer, wait }
@@ -81,5 +82,21 @@ test "a replay that waits a minute for its turn is refused, and can be asked for
     expect replies.map(reply => reply.status()).sorted() == [200, 200, 200, 200, 503]
     expect replies.any(reply => reply.contains(`"code":"busy"`))
     expect client.get("/dock-advice").status() == 200
+  })
+}
+
+test "a ride is recorded while every driver asks for a plan" {
+  with_city(() => {
+    (dock, drivers) = (hire(:dock), List.filled_by(16, _ => hire(:driver)))
+    set_peer("sql", :slow(1s))
+    (_, reply) = tasks.all(
+      () => tasks.map(drivers, driver => driver.get("/vans/1/plan")),
+      () => {
+        wait(10s)
+        report_rides(dock, [ride(1, 1, "return", "2027-03-01T08:00")])
+      },
+    )
+
+    expect reply.status() == 200
   })
 }

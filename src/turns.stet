@@ -1,0 +1,38 @@
+// A replay reads weeks of rides for each of many stations, and holds a database connection for all
+// that time. So replays take turns, and leave the other connections for reports.
+import error
+import server/db { Tx }
+import server/http
+import server/marks
+import server/slots
+import server/verbs { Verbs }
+
+const replay_limits = http.Options { time_limit: 2m, cpu: 2s }
+const longest_wait = 1m
+
+// Transactions share 14 connections.
+const replays_at_once = 6
+const replays_per_account = 2
+
+// Adds a route as `query` would, but it takes no connection until its turn comes.
+pub inline fn add_replay<W: verbs.Caller<Text>, A: Copy + record of http.Input, R: http.Reply>(
+  edit router: http.Router<Text>,
+  route: verbs.Route<http.Reads, Text, W, A, R>,
+  handler: fn(W, edit Tx, ..A) -> R fails error.Error,
+) {
+  from handler
+
+  router.with(replay_limits, group => {
+    group.read(route, (caller, ..inputs) => in_turn(tx => handler(caller, edit tx, ..inputs)))
+  })
+}
+
+fn in_turn<R>(replay: marks.Snapshot<Tx, R>) -> R {
+  slots.run_when_free(
+    "replays",
+    () => replays_at_once,
+    longest_wait,
+    max_per_tenant: replays_per_account,
+    () => db.snapshot(replay),
+  ) else fail error.unavailable("too many replays are waiting", code: "busy")
+}
