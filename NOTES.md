@@ -5,15 +5,29 @@ SPEC.md is a short brief. These are the choices that it leaves open, and the ans
 
 - **Which days are comparable?** Those of the same kind, working day or rest day, among the last 28
   that have ended. Weather and seasons aren't looked at.
+- **Which day is a late driver's plan for?** The next to begin, so from 05:00 it's tomorrow's, which
+  may be another kind of day. A driver who's still out has to pass `?date=`.
 - **What is "the least moving"?** The smallest difference between the target and the working
   bicycles that are at the station now.
 - **Do vans collect broken bicycles?** Plans move working bicycles only. A broken one keeps its dock
-  through the whole replay, until someone repairs it or takes it away.
+  through the whole replay, until someone repairs it or takes it away. So a station that's full of
+  broken bicycles turns everyone away, and its stop in the plan has nothing to do.
 - **May a van take a station away from its target, to help another?** No, even if that would turn
-  away fewer riders in all.
+  away fewer riders in all, and even if the station wouldn't miss them. An empty van passes a
+  station with ten bicycles that needs one, and then brings nothing to one that needs eight.
 - **What if the reports put more bicycles at a station than it has docks?** They're kept, since they
   tell of what has happened, and the missing departure may only be late. The station counts as
-  full, and shows how many are in excess.
+  full, and shows how many are in excess. Once a van has emptied it the excess counts as available,
+  so a new plan asks for bicycles that aren't there.
+- **Can a wrong report be withdrawn?** No, only outranked by a later one. A correction with the same
+  `at` is recorded, but loses if its station has the lower id. A wrong ride stays in the replay.
+- **Is there a limit on one station's reports?** No. But a replay runs out of memory somewhere
+  between 1 and 1.5 million in four weeks, which a dock that's stuck reporting every second would
+  reach. That station's target, its page of `/targets`, its van's plan and all the dock advice then
+  get 507, until the reports are too old to replay. A limit would refuse whole batches, so the other
+  way out is to let a planner withdraw reports.
+- **Do two surveyors' counts add up?** Not for the same station, instant and need. The second
+  replaces the first, whoever sent it.
 
 ## What must always hold
 1. A station's stock follows from the rides and van moves, in whatever order they're reported, and a
@@ -53,7 +67,7 @@ SPEC.md is a short brief. These are the choices that it leaves open, and the ans
   doesn't come back or try another station.
 - The people in a count all arrive at its `at`, and those who want a dock go first at any instant. A
   day that nobody surveyed has only its rides.
-- A second count for the same station, instant and need replaces the first, and 0 withdraws it.
+- To withdraw a count, send it again with 0 people.
 
 **Vans and docks**
 - A station is on one route at most, and only once.

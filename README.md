@@ -89,18 +89,22 @@ Proved, for every input:
 - **Days.** Given a station's visits in order of time, and a day's start and end, that day gets all
   the visits between them and no others.
 - **Dock advice.** For one set of days, the comparison is of the best starting level now with the
-  best after the docks are added. A station's saving is never negative or more than its failures.
-  The ranking puts the largest saving first, then goes by id, and drops no station.
+  best after the docks are added, beside the same broken bicycles. A station's saving is never
+  negative or more than its failures. The ranking puts the largest saving first, then goes by id,
+  and drops no station.
+- **Turns.** No route reads a station's visits for a replay without taking a turn.
 - **Roles.** Given the caller's role, each of the checks for a dock, a mechanic, a van's crew and a
   surveyor admits exactly those roles and planners. No other role ranks as high as a planner.
 
-The proofs are about replies that are given. That a valid request gets one is only tested.
+The proofs are about replies that are given. That a valid request gets one is only tested, and a
+station with over a million reports in four weeks may get none (see NOTES.md).
 
 Checked by the database at run time, whoever writes, and tested by sending it such writes:
 - A bicycle's stored place is the one that its latest report gives. The migration that adds this
   rule creates triggers, and stops the server if a stored place is already wrong.
 - A report is never changed, deleted or stored twice. A ride has no van, and a van move has one.
 - A bicycle is never in two places, and a station is never on two routes or twice on one.
+- The first planner has no token but `ADMIN_TOKEN`.
 
 Only tested:
 - Saving each report as it was sent, when they come late, twice or at once, and the SQL that counts
@@ -111,7 +115,9 @@ Only tested:
   the replies of the other routes.
 - Signing in, and who may call each route. The test takes its routes from the server, so a new one
   has to refuse everyone but planners until it's listed in src/access.tests.
-- That only planners can tell who has an account, and that a token isn't stored or shown again.
+- That only planners can tell who has an account, that a token isn't stored or shown again, and
+  that one which was ended or replaced stops working.
+- That the turns leave room for reports, and for other accounts' plans.
 
 test/city.py runs two copies of the built server, and compares their stock, targets, plans and advice
 with a separate model.
