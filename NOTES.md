@@ -3,31 +3,17 @@
 ## Open questions
 SPEC.md is a short brief. These are the choices that it leaves open, and the answer for now.
 
-- **Which days are comparable?** Those of the same kind, working day or rest day, among the last 28
-  that have ended. Weather and seasons aren't looked at.
-- **Which day is a late driver's plan for?** The next to begin, so from 05:00 it's tomorrow's, which
-  may be another kind of day. A driver who's still out has to pass `?date=`.
-- **What is "the least moving"?** The smallest difference between the target and the working
-  bicycles that are at the station now.
 - **Do vans collect broken bicycles?** Plans move working bicycles only. A broken one keeps its dock
   through the whole replay, until someone repairs it or takes it away. So a station that's full of
   broken bicycles turns everyone away, and its stop in the plan has nothing to do.
 - **May a van take a station away from its target, to help another?** No, even if that would turn
   away fewer riders in all, and even if the station wouldn't miss them. An empty van passes a
   station with ten bicycles that needs one, and then brings nothing to one that needs eight.
-- **What if the reports put more bicycles at a station than it has docks?** They're kept, since they
-  tell of what has happened, and the missing departure may only be late. The station counts as
-  full, and shows how many are in excess. Once a van has emptied it the excess counts as available,
-  so a new plan asks for bicycles that aren't there.
-- **Can a wrong report be withdrawn?** No, only outranked by a later one. A correction with the same
-  `at` is recorded, but loses if its station has the lower id. A wrong ride stays in the replay.
 - **Is there a limit on one station's reports?** No. But a replay runs out of memory somewhere
   between 1 and 1.5 million in four weeks, which a dock that's stuck reporting every second would
   reach. That station's target, its page of `/targets`, its van's plan and all the dock advice then
   get 507, until the reports are too old to replay. A limit would refuse whole batches, so the other
   way out is to let a planner withdraw reports.
-- **Do two surveyors' counts add up?** Not for the same station, instant and need. The second
-  replaces the first, whoever sent it.
 
 ## What must always hold
 1. A station's stock follows from the rides and van moves, in whatever order they're reported, and a
@@ -52,22 +38,34 @@ SPEC.md is a short brief. These are the choices that it leaves open, and the ans
 - Docks report riders only. What a van takes or leaves is the driver's to report, or it would be
   replayed as demand.
 - A report or a count that's more than five minutes ahead of the server's clock is refused. One bad
-  report refuses its whole batch. Reports are kept for good, and can't be withdrawn.
+  report refuses its whole batch.
+- Reports are kept for good. A wrong one can't be withdrawn, only outranked by a later one, and a
+  wrong ride stays in the replay. A correction with the same `at` is recorded, but loses if its
+  station has the lower id.
 - A mechanic's mark takes effect when it's received, and stays with the bicycle wherever it goes.
+- Reports that put more bicycles at a station than it has docks are kept, since the missing
+  departure may only be late. The station counts as full, and shows how many are in excess. Once a
+  van has emptied it the excess counts as available, so a new plan asks for those bicycles too.
 - At a station with too many bicycles on record, the broken ones get their docks first, and
   the dock advice gives them new docks first too.
 
 **The replay**
 - A day runs from 05:00 to 05:00 on the city's clocks. Saturday and Sunday are rest days, unless a
   planner says otherwise.
-- `date` is the next day to begin, unless it's given. A day that's over is refused.
+- The comparable days are those of the same kind, working day or rest day, among the last 28 that
+  have ended. Weather and seasons aren't looked at.
+- `date` is the next day to begin, unless it's given. So from 05:00 a late driver's plan is
+  tomorrow's, which may be another kind of day. A day that's over is refused.
+- "The least moving" is the smallest difference between the target and the working bicycles that
+  are at the station now.
 - Each day is replayed from the same starting level, with today's docks and today's broken bicycles.
   Van moves aren't replayed.
 - A failure is one person who finds no bicycle or no dock. Both count the same, and that person
   doesn't come back or try another station.
 - The people in a count all arrive at its `at`, and those who want a dock go first at any instant. A
   day that nobody surveyed has only its rides.
-- To withdraw a count, send it again with 0 people.
+- A second count for the same station, instant and need replaces the first, whoever sent it, so two
+  surveyors' counts don't add up. To withdraw a count, send it again with 0 people.
 
 **Vans and docks**
 - A station is on one route at most, and only once.

@@ -67,6 +67,15 @@ Targets, plans and the dock advice take turns: each copy replays six at once, an
 account. One that has waited a minute gets 503 with the code `busy`. That leaves most of the 16
 database connections for reports, so don't lower `SQL_POOL`.
 
+## When a plan looks wrong
+- **A driver who's still out after 05:00** passes `?date=` with today's date. Without it the plan is
+  for tomorrow, which may be another kind of day.
+- **To correct a report** that left a bicycle in the wrong place, send the right one with a later
+  `at` than the mistake. One with the same `at` is recorded, but may lose.
+- **A bicycle that's on record at a station but isn't there** stays in the plans until it's reported
+  as dropped off at the depot. Send `POST /vans/:id/moves` with a null `station_id`, and its number
+  in `dropped_off`. `GET /bicycles?station_id=` lists those on record.
+
 ## What's proved, and what's only tested
 The proofs start from what the database returns: a station's docks and its counts of working and
 broken bicycles, a van's capacity and counts, its route, and the visits on the days to replay. Those

@@ -71,3 +71,24 @@ test "there's no plan for a van with more on record than it holds" {
     expect planner().get("/vans/99/plan").status() == 404
   })
 }
+
+test "a driver who's still out after five in the morning gets today's plan by its date" {
+  with_server(() => {
+    ((hill, quay), van) = (commuter_town(), new_van("Blue", 9))
+    _ = assign_route(van, [quay, hill])
+    _ = planner().put("/calendar/2027-03-02", `{"kind":"rest"}`)
+    expect quantities(van) == [[quay, 0, 0, 0], [hill, 0, 0, 0]]
+    expect quantities(van, "?date=2027-03-01") == [[quay, 4, 0, 4], [hill, 0, 3, 1]]
+  })
+}
+
+test "a bicycle that isn't there is planned for until it's dropped off at the depot" {
+  with_server(() => {
+    ((_, quay), van) = (commuter_town(), new_van("Blue", 9))
+    _ = assign_route(van, [quay])
+    expect quantities(van) == [[quay, 4, 0, 4]]
+
+    _ = move_van(planner(), van, none, "2027-03-01T08:30", dropped_off: [6])
+    expect quantities(van) == [[quay, 3, 0, 3]]
+  })
+}
