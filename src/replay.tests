@@ -62,7 +62,7 @@ test "the replay agrees with serving one person at a time" (
   free: Small,
   drawn: List<List<(Wanted, Small)>>,
 ) {
-  days = drawn.map(day => day.map(((wanted, people)) => Visit { wanted, people }))
+  days: List<Day> = drawn.map(day => day.map(((wanted, people)) => Visit { wanted, people }))
   docks = working + broken + free
   found = outlook(stock.fill(docks, working, broken), days)
   expect found.failures.size == docks - broken + 1

@@ -1,9 +1,9 @@
 #!/usr/bin/env python3
 """Runs two copies of the built server on one database, at the largest sizes that a request allows.
 
-Several docks and vans report four weeks of rides and moves, at once and out of order. Then the
-stock, the targets, the plans and the dock advice are compared with a model that's written from
-SPEC.md and README.md.
+Several docks and vans report four weeks of rides and moves, at once and out of order, and some
+docks stick. Then the stock, the targets, the plans and the dock advice are compared with a model
+that's written from SPEC.md and README.md.
 
 The built server reads the real clock, so a change of the clocks is tested in src/targets.tests.
 """
@@ -17,11 +17,12 @@ import urllib.request
 from collections import defaultdict
 from concurrent.futures import ThreadPoolExecutor
 from datetime import datetime, timedelta, timezone
+from itertools import product
 
 TOKEN = "a token for this script alone"
 PORTS = [int(os.environ["PORT"]), int(os.environ["PORT"]) + 1]
 STATIONS, BICYCLES, RIDES, BATCH, CAPACITY, EXTRA_DOCKS = 200, 1500, 15_000, 1000, 200, 5
-VANS, MOVES = 3, 400
+VANS, MOVES, MAX_ENTRIES = 3, 400, 10_000
 
 # The city's clocks show about 17:00, so that no day begins while this runs.
 NOW = datetime.now(timezone.utc)
@@ -35,6 +36,10 @@ def day_of(at):
 
 def is_working(date):
     return date.weekday() < 5
+
+
+RECENT = [day_of(NOW) - timedelta(days=ago) for ago in range(28, 0, -1)]
+COMPARABLE = [date for date in RECENT if is_working(date) == is_working(day_of(NOW) + timedelta(days=1))]
 
 
 def call(method, path, body=None, copy=0):
@@ -90,15 +95,20 @@ class City:
 
     def __init__(self):
         self.docks, self.latest, self.broken = {}, {}, set()
-        self.visits = defaultdict(list)
+        self.rides, self.counts = defaultdict(list), defaultdict(dict)  # by station and day
 
     def place(self, bicycle, at, station=0, van=0):
         self.latest[bicycle] = max(self.latest.get(bicycle, ()), (at, station, van))
 
     def ride(self, station, bicycle, kind, at):
         self.place(bicycle, at, station if kind == "return" else 0)
-        self.visits[station].append((at, 1 if kind == "return" else -1))
+        self.rides[station, day_of(at)].append((at, 1 if kind == "return" else -1))
         return {"station_id": station, "bicycle": bicycle, "kind": kind, "at": at.isoformat()}
+
+    def count(self, station, at, change, people):
+        self.counts[station, day_of(at)][at, change] = people
+        count = {"at": at.isoformat(), "wanted": "dock" if change > 0 else "bicycle", "people": people}
+        return f"/stations/{station}/turned-away", count
 
     def move(self, van, station, at, picked_up=(), dropped_off=()):
         """With no station, the move is at the depot. No rider asked for it, so it isn't a visit."""
@@ -121,13 +131,24 @@ class City:
         room = max(self.docks[station] + extra_docks - len(here & self.broken), 0)
         return min(len(here - self.broken), room), room
 
-    def curve(self, station, working, extra_docks=0):
-        days = defaultdict(list)
-        for at, change in sorted(self.visits[station], key=lambda visit: (visit[0], -visit[1])):
-            if 1 <= (day_of(NOW) - day_of(at)).days <= 28 and is_working(day_of(at)) == working:
-                days[day_of(at)].append(change)
-        room = self.stock(station, extra_docks)[1]
-        return [failures(days.values(), room, level) for level in range(room + 1)]
+    def entries(self, station, date):
+        return len(self.rides[station, date]) + len(self.counts[station, date])
+
+    def left_out(self, station, dates):
+        return [str(date) for date in dates if self.entries(station, date) > MAX_ENTRIES]
+
+    def changes(self, station, date):
+        """What each person who came that day would do to the level, in order."""
+        counted = [visit for visit, people in self.counts[station, date].items() for _ in range(people)]
+        visits = sorted(self.rides[station, date] + counted, key=lambda visit: (visit[0], -visit[1]))
+        return [change for _, change in visits]
+
+    def replayed(self, station, dates):
+        return [self.changes(station, date) for date in dates if self.entries(station, date) <= MAX_ENTRIES]
+
+    def curve(self, station, dates, extra_docks=0):
+        days, room = self.replayed(station, dates), self.stock(station, extra_docks)[1]
+        return [failures(days, room, level) for level in range(room + 1)]
 
 
 def report_a_month(city, rng):
@@ -171,13 +192,40 @@ def report_a_month(city, rng):
     for station in ids:
         at, change = some_time(), rng.choice([1, -1])
         people = 10_000 if station == ids[2] else rng.randrange(20)
-        count = {"at": at.isoformat(), "wanted": "dock" if change > 0 else "bicycle", "people": people}
-        call("POST", f"/stations/{station}/turned-away", count)
-        city.visits[station] += [(at, change)] * people
+        call("POST", *city.count(station, at, change, people))
 
     city.broken = set(rng.sample(range(1, BICYCLES + 1), 100))
     for bicycle in city.broken:
         call("PUT", f"/bicycles/{bicycle}/condition", {"is_broken": True})
+
+
+def stick_docks(city, rng):
+    """Fills days of both kinds to the limit, to one entry past it, and to well past it.
+
+    They're drawn from three stations, so that each has several. Every such day has counts, of which
+    one is replaced, a batch that's sent twice, and a van move.
+    """
+    stations, filled = rng.sample(list(city.docks)[2:], 3), set()
+    totals = [MAX_ENTRIES, MAX_ENTRIES + 1, MAX_ENTRIES + 1, rng.randint(MAX_ENTRIES + 2, 2 * MAX_ENTRIES)]
+    for bicycle, (working, total) in enumerate(product([True, False], totals), BICYCLES + 1):
+        days = [date for date in RECENT if is_working(date) == working]
+        station, date = rng.choice([each for each in product(stations, days) if each not in filled])
+        filled.add((station, date))
+
+        # The first and the last second of the day are among the rides.
+        morning = NOW.replace(date.year, date.month, date.day, 5, 0, 0) - timedelta(hours=OFFSET)
+        times = [morning + timedelta(seconds=second) for second in [0, 86399, *rng.sample(range(1, 86399), total)]]
+        for at in times[-3:]:
+            call("POST", *city.count(station, at, rng.choice([1, -1]), rng.choice([0, 1, 500])))
+        for people in [7, 0]:
+            call("POST", *city.count(station, times[-4], 1, people))
+        call("POST", *city.move(1, station, times[-5], picked_up=[bicycle]))
+
+        kinds = rng.choice([["departure"], ["return"], ["departure", "return"]])
+        missing = total - city.entries(station, date)
+        reports = [city.ride(station, bicycle, rng.choice(kinds), at) for at in times[:missing]]
+        for first in [0, *range(0, missing, BATCH)]:
+            call("POST", "/rides", {"reports": reports[first:first + BATCH]})
 
 
 def check_stock(city):
@@ -202,10 +250,12 @@ def check_targets(city):
     for found in every_item("/targets"):
         station = found["station_id"]
         available = city.stock(station)[0]
-        curve = city.curve(station, is_working(day_of(NOW) + timedelta(days=1)))
+        curve = city.curve(station, COMPARABLE)
         best = min(range(len(curve)), key=lambda level: (curve[level], abs(level - available)))
         assert found["failures_by_level"] == curve, found
         assert (found["available"], found["target"]) == (available, best), found
+        assert found["riders"] == sum(map(len, city.replayed(station, COMPARABLE))), found
+        assert found["days_left_out"] == city.left_out(station, COMPARABLE), found
         targets[station] = best, curve
     assert targets.keys() == city.docks.keys()
     return targets
@@ -247,6 +297,7 @@ def check_plan(city, targets, van, capacity, route):
         assert broken <= load <= capacity and stop["load"] == load, stop
         assert min(available, target) <= left <= max(available, target), stop
         assert stop["failures_saved"] == curve[available] - curve[left], stop
+        assert stop["days_left_out"] == city.left_out(stop["station_id"], COMPARABLE), stop
         refused += curve[left]
         moved += stop["pick_up"] + stop["drop_off"]
     assert (refused, moved) == least
@@ -276,11 +327,15 @@ def check_plans(city, targets):
 
 def check_advice(city):
     def fewest(station, extra_docks):
-        return sum(min(city.curve(station, working, extra_docks)) for working in [True, False])
+        kinds = [[date for date in RECENT if is_working(date) == working] for working in [True, False]]
+        return sum(min(city.curve(station, dates, extra_docks)) for dates in kinds)
 
     saved = {station: fewest(station, 0) - fewest(station, EXTRA_DOCKS) for station in city.docks}
-    ranked = [(each["station_id"], each["failures_saved"]) for each in call("GET", "/dock-advice")["stations"]]
+    advice = call("GET", "/dock-advice")["stations"]
+    ranked = [(each["station_id"], each["failures_saved"]) for each in advice]
     assert ranked == sorted(saved.items(), key=lambda pair: (-pair[1], pair[0]))
+    for found in advice:
+        assert found["days_left_out"] == city.left_out(found["station_id"], RECENT), found
     assert len(call("GET", "/dock-advice?extra_docks=500")["stations"]) == STATIONS
 
 
@@ -293,6 +348,7 @@ def main():
             wait_until_up(copy)
         city = City()
         report_a_month(city, random.Random(1))
+        stick_docks(city, random.Random(2))
         check_stock(city)
         check_plans(city, check_targets(city))
         check_advice(city)
