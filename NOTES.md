@@ -9,11 +9,6 @@ SPEC.md is a short brief. These are the choices that it leaves open, and the ans
 - **May a van take a station away from its target, to help another?** No, even if that would turn
   away fewer riders in all, and even if the station wouldn't miss them. An empty van passes a
   station with ten bicycles that needs one, and then brings nothing to one that needs eight.
-- **Is there a limit on one station's reports?** No. But a replay runs out of memory somewhere
-  between 1 and 1.5 million in four weeks, which a dock that's stuck reporting every second would
-  reach. That station's target, its page of `/targets`, its van's plan and all the dock advice then
-  get 507, until the reports are too old to replay. A limit would refuse whole batches, so the other
-  way out is to let a planner withdraw reports.
 
 ## What must always hold
 1. A station's stock follows from the rides and van moves, in whatever order they're reported, and a
@@ -28,6 +23,10 @@ SPEC.md is a short brief. These are the choices that it leaves open, and the ans
 8. Only planners can tell who has an account. A token is shown once, and is never stored.
 9. However many replays one account asks for, reports are still saved and others get their plans.
 10. Once a planner is told that a token is ended or replaced, it no longer works.
+11. However many reports and counts one station has, targets, plans and the dock advice still answer.
+12. A day is left out only when that station has over 10,000 entries in it, and the reply always
+    says so.
+13. Leaving a day out never changes where a bicycle is.
 
 ## Other rules
 **Stock**
@@ -40,8 +39,8 @@ SPEC.md is a short brief. These are the choices that it leaves open, and the ans
 - A report or a count that's more than five minutes ahead of the server's clock is refused. One bad
   report refuses its whole batch.
 - Reports are kept for good. A wrong one can't be withdrawn, only outranked by a later one, and a
-  wrong ride stays in the replay. A correction with the same `at` is recorded, but loses if its
-  station has the lower id.
+  wrong ride stays in the replay unless its whole day is left out. A correction with the same `at`
+  is recorded, but loses if its station has the lower id.
 - A mechanic's mark takes effect when it's received, and stays with the bicycle wherever it goes.
 - Reports that put more bicycles at a station than it has docks are kept, since the missing
   departure may only be late. The station counts as full, and shows how many are in excess. Once a
@@ -65,7 +64,8 @@ SPEC.md is a short brief. These are the choices that it leaves open, and the ans
 - The people in a count all arrive at its `at`, and those who want a dock go first at any instant. A
   day that nobody surveyed has only its rides.
 - A second count for the same station, instant and need replaces the first, whoever sent it, so two
-  surveyors' counts don't add up. To withdraw a count, send it again with 0 people.
+  surveyors' counts don't add up. To withdraw a count, send it again with 0 people. It's still
+  an entry, so that doesn't bring back a day that's left out.
 
 **Vans and docks**
 - A station is on one route at most, and only once.

@@ -67,6 +67,21 @@ Targets, plans and the dock advice take turns: each copy replays six at once, an
 account. One that has waited a minute gets 503 with the code `busy`. That leaves most of the 16
 database connections for reports, so don't lower `SQL_POOL`.
 
+## Days that are left out
+A stuck dock can report thousands of rides that never happened. So if a station has **more than
+10,000 entries in one day** (05:00 to 05:00), that whole day, rides and counts alike, is left out of
+its replay: for its target and `riders`, for plans and for the dock advice. Exactly 10,000 is
+replayed. **A fault that stays under the limit is replayed as demand.**
+
+- An entry is one stored ride report, or one stored count, however many people it has, even 0. A
+  repeated report or a replaced count is still one. Van moves aren't entries.
+- The station's other days, and other stations on that day, are replayed as usual. No older day takes
+  its place.
+- Each target, each stop of a plan and each station in the dock advice has `days_left_out`. It lists
+  those of the reply's `days_replayed` that were left out for that station, oldest first. To find a
+  bad dock, look in the dock advice, which covers both kinds of day.
+- The reports are still accepted and kept, and still move their bicycles.
+
 ## When a plan looks wrong
 - **A driver who's still out after 05:00** passes `?date=` with today's date. Without it the plan is
   for tomorrow, which may be another kind of day.
@@ -95,8 +110,10 @@ Proved, for every input:
   or needs a broken bicycle to be dropped off. Each stop saves at least as many failures as it moves
   bicycles, so no station is worse off. No other plan that only moves stations toward their targets
   leaves fewer failures, or as few with less moving.
-- **Days.** Given a station's visits in order of time, and a day's start and end, that day gets all
-  the visits between them and no others.
+- **Days.** Given the entries that were read for a station, in order of time, and each day's start
+  and end, a day with up to 10,000 between them gets all of those and no others. A day with more
+  gets none, and just those days are listed as left out. Each target and each stop of a plan shows
+  the list from its own station's replay, and so does the advice for one station.
 - **Dock advice.** For one set of days, the comparison is of the best starting level now with the
   best after the docks are added, beside the same broken bicycles. A station's saving is never
   negative or more than its failures. The ranking puts the largest saving first, then goes by id,
@@ -105,8 +122,8 @@ Proved, for every input:
 - **Roles.** Given the caller's role, each of the checks for a dock, a mechanic, a van's crew and a
   surveyor admits exactly those roles and planners. No other role ranks as high as a planner.
 
-The proofs are about replies that are given. That a valid request gets one is only tested, and a
-station with over a million reports in four weeks may get none (see NOTES.md).
+The proofs are about replies that are given. That a valid request gets one, however many reports a
+station has, is only tested.
 
 Checked by the database at run time, whoever writes, and tested by sending it such writes:
 - A bicycle's stored place is the one that its latest report gives. The migration that adds this
@@ -119,7 +136,8 @@ Only tested:
 - Saving each report as it was sent, when they come late, twice or at once, and the SQL that counts
   the bicycles at a station or on a van.
 - Where a day begins, even across a change of the clocks, which days are comparable, and the SQL
-  that reads their rides and counts in order.
+  that reads their rides and counts in order, and stops at a day's 10,001st.
+- That the reports of a day that's left out are kept, and move their bicycles.
 - Adding up the dock advice over the two kinds of day, the `riders` and `morning` in a reply, and
   the replies of the other routes.
 - Signing in, and who may call each route. The test takes its routes from the server, so a new one

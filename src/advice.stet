@@ -25,6 +25,7 @@ data Prospect {
   broken: Int,  // A repair may be all that the station needs.
   failures_now: Int,
   failures_saved: Int,
+  days_left_out: List<Date>,
 }
 
 // Docks are there on every kind of day, and each kind starts from its own best level.
@@ -40,14 +41,21 @@ fn prospect(edit tx: Tx, station: Station, extra: ExtraDocks, recent: [PastDay])
       and replay.is_fewest(gain.failures_with_more, days, station.unblocked_docks_with(extra))
   }
 
-  (stock, visits) = (station.stock(), history.visits(edit tx, station.id, recent))
+  // It lists the days that were left out of this station's replay.
+  claim if succeeds {
+    any history.visits(_, station_id, days) returned past {
+      station_id == station.id and days == recent and result.days_left_out == past.left_out
+    }
+  }
+
+  (stock, past) = (station.stock(), history.visits(edit tx, station.id, recent))
 
   // Broken bicycles that have no dock now would get the new ones first.
   new_room = max(extra - (station.broken - stock.broken), 0)
   gains = Kind.all.map(kind => {
     var comparable = List<Day>()
     for i, day in recent {
-      if day.kind == kind { comparable.push(visits[i]) }
+      if day.kind == kind { comparable.push(past.days[i]) }
     }
 
     replay.gain(stock, new_room, comparable)
@@ -60,6 +68,7 @@ fn prospect(edit tx: Tx, station: Station, extra: ExtraDocks, recent: [PastDay])
     broken: stock.broken,
     failures_now: gains.sum(gain => gain.failures_now),
     failures_saved: gains.sum(gain => gain.failures_now - gain.failures_with_more),
+    days_left_out: past.left_out,
   }
 }
 

@@ -9,7 +9,7 @@ import server/db { Tx }
 import ./access
 import ./calendar
 import ./days { Kind }
-import ./demand { Day, People, Visit, Wanted }
+import ./demand { Day, People, Visit, Wanted, max_entries }
 
 pub data PastDay { date: Date, kind: Kind, from: Moment, until: Moment }
 
@@ -47,35 +47,84 @@ pub fn Morning.view(self) -> MorningView {
 
 data TimedVisit is Row { at: Moment, wanted: Wanted, people: People }
 
+// What's replayed for a station. `days` has the visits on each day that was asked for, and none on
+// one that's left out, so that it adds no riders and no failures.
+pub data History { days: List<Day>, left_out: List<Date> }
+
 // A station's visits on each of `past`, which is oldest first. They're the rides and the people who
 // were turned away. Van moves are left out, since no rider asked for those.
-pub fn visits(edit tx: Tx, station_id: Int, past: [PastDay]) -> List<Day> {
-  first = past.first() else return []
-  last = past[past.size - 1]
+pub fn visits(edit tx: Tx, station_id: Int, past: [PastDay]) -> History {
+  (starts, ends) = (past.map(day => day.from), past.map(day => day.until))
+
+  // This many show that a day is over the limit, so no more are read, however many it has. Each
+  // table has its own `order by` and `limit`, or Postgres would go through all of the day's rows.
+  enough = max_entries + 1
 
   // At the same instant, those who want a dock go first.
   timed = tx.all<TimedVisit>("""
-    select at, case kind when 'return' then 'dock' else 'bicycle' end as wanted, 1 as people
-    from {access.movements()}
-    where station_id = {station_id} and van_id is null and at >= {first.from} and at < {last.until}
-    union all
-    select at, wanted, people from {access.counts()}
-    where station_id = {station_id} and at >= {first.from} and at < {last.until}
+    select entry.*
+    from unnest({starts}::timestamptz[], {ends}::timestamptz[]) day (starts, ends), lateral (
+      (select at, case kind when 'return' then 'dock' else 'bicycle' end as wanted, 1 as people
+        from {access.movements()}
+        where station_id = {station_id} and van_id is null and at >= day.starts and at < day.ends
+        order by at limit {enough})
+      union all
+      (select at, wanted, people from {access.counts()}
+        where station_id = {station_id} and at >= day.starts and at < day.ends
+        order by at limit {enough})
+      limit {enough}) entry
     order by at, wanted desc
     """)
 
-  past.map(day => visits_on(day, timed))
+  by_day(past, timed)
 }
 
 fn TimedVisit.visit(self) -> Visit { Visit { wanted: @wanted, people: @people } }
 
-fn visits_on(day: PastDay, timed: [TimedVisit]) -> Day {
-  // If they come in order, the day gets all of its own visits and no others.
-  claim if every i in 0..timed.size, j in i..timed.size { timed[i].at <= timed[j].at } {
-    result == timed.filter(each => day.from <= each.at < day.until).map(each => each.visit())
+spec fn is_in_order(timed: [TimedVisit]) -> Bool {
+  every i in 0..timed.size, j in i..timed.size { timed[i].at <= timed[j].at }
+}
+
+spec fn entries_on(day: PastDay, timed: [TimedVisit]) -> [TimedVisit] {
+  timed.filter(each => day.from <= each.at < day.until)
+}
+
+fn by_day(past: [PastDay], timed: [TimedVisit]) -> History {
+  // The days that are listed are just those with over 10,000 entries, in the order given.
+  claim if is_in_order(timed) {
+    result.left_out == past.filter(day => entries_on(day, timed).size > 10_000).map(day => day.date)
   }
+
+  // Those have no visits, and every other day has all of its own and no others.
+  claim result.days.size == past.size
+  claim if is_in_order(timed) {
+    every i, day in past {
+      if entries_on(day, timed).size > 10_000 {
+        result.days[i].is_empty()
+      } else {
+        result.days[i] == entries_on(day, timed).map(each => each.visit())
+      }
+    }
+  }
+
+  var days = List<Day>(), left_out = List<Date>()
+  for day in past {
+    entries = timed_on(day, timed)
+    if entries.size > max_entries {
+      days.push([])
+      left_out.push(day.date)
+    } else {
+      days.push(entries.map(each => each.visit()))
+    }
+  }
+
+  History { days, left_out }
+}
+
+fn timed_on(day: PastDay, timed: [TimedVisit]) -> [TimedVisit] {
+  claim if is_in_order(timed) { result == entries_on(day, timed) }
 
   from = timed.partition_point(each => each.at < day.from)
   until = timed.partition_point(each => each.at < day.until)
-  timed[from..until].map(each => each.visit())
+  timed[from..until]
 }

@@ -29,6 +29,7 @@ data StopView {
   drop_off: Int,
   load: Int,
   failures_saved: Int,
+  days_left_out: List<Date>,
 }
 
 data PlanView is Json {
@@ -75,8 +76,13 @@ fn rest_of_route(route: [Int], from: Int?) -> [Int] {
 spec fn level_left(stop: StopView) -> Int { stop.available - stop.pick_up + stop.drop_off }
 
 // What the driver reads for each of the stations ahead.
-fn stop_views(cargo: Cargo, ahead: [Station], outlooks: [Outlook]) -> List<StopView> {
-  proved require outlooks.size == ahead.size
+fn stop_views(
+  cargo: Cargo,
+  ahead: [Station],
+  outlooks: [Outlook],
+  left_out: [List<Date>],
+) -> List<StopView> {
+  proved require outlooks.size == ahead.size and left_out.size == ahead.size
   proved require every i, station in ahead { outlooks[i].stock == station.stock() }
   claim result.size == ahead.size
 
@@ -85,6 +91,7 @@ fn stop_views(cargo: Cargo, ahead: [Station], outlooks: [Outlook]) -> List<StopV
       and stop.name == ahead[i].name
       and stop.available == ahead[i].available()
       and stop.target == outlooks[i].target
+      and stop.days_left_out == left_out[i]
   }
 
   // The load follows from the quantities, and stays between zero and the van's capacity. It never
@@ -118,12 +125,12 @@ fn stop_views(cargo: Cargo, ahead: [Station], outlooks: [Outlook]) -> List<StopV
   )
 
   steps = loading.plan(cargo, outlooks)
-  stops = List.filled_by(steps.size, i => stop_view(ahead[i], outlooks[i], steps[i]))
+  stops = List.filled_by(steps.size, i => stop_view(ahead[i], outlooks[i], left_out[i], steps[i]))
   prove stops.map(stop => level_left(stop)) == loading.levels_left(outlooks, steps)
   stops
 }
 
-fn stop_view(station: Station, outlook: Outlook, step: loading.Step) -> StopView {
+fn stop_view(station: Station, outlook: Outlook, left_out: [Date], step: loading.Step) -> StopView {
   available = outlook.stock.available
   left = available - step.pick_up + step.drop_off
   StopView {
@@ -135,28 +142,36 @@ fn stop_view(station: Station, outlook: Outlook, step: loading.Step) -> StopView
     drop_off: step.drop_off,
     load: step.load,
     failures_saved: outlook.failures[available] - outlook.failures[left],
+    days_left_out: left_out,
   }
 }
 
-// The outlook is a replay of the visits that were read for this station, on the comparable days.
-spec fn is_replayed_for(outlook: Outlook, station: Station, morning: Morning) -> Bool {
+// The outlook is a replay of the visits that were read for this station, on the comparable days,
+// and `left_out` lists the days that were left out of those.
+spec fn is_replayed_for(
+  outlook: Outlook,
+  left_out: [Date],
+  station: Station,
+  morning: Morning,
+) -> Bool {
   any history.visits(_, station_id, days) returned past {
     station_id == station.id
       and days == morning.comparable
-      and outlook == replay.outlook(station.stock(), past)
+      and outlook == replay.outlook(station.stock(), past.days)
+      and left_out == past.left_out
   }
 }
 
 fn show_plan(_: SignedIn<Text>, edit tx: Tx, id: Int, wanted: Wanted) -> PlanView {
   // The plan is made for this van as it was read, and for the rest of its route in order.
-  claim before stop_views(cargo, _, _) {
+  claim before stop_views(cargo, _, _, _) {
     any vans.find(_, asked) returned van {
       asked == id
         and (cargo.capacity, cargo.working, cargo.broken) == (van.capacity, van.working, van.broken)
     }
   }
 
-  claim before stop_views(_, ahead, _) {
+  claim before stop_views(_, ahead, _, _) {
     any van_routes.station_ids(_, van_id) returned route {
       van_id == id
         and rest_of_route(route, wanted.from) returns rest
@@ -167,16 +182,17 @@ fn show_plan(_: SignedIn<Text>, edit tx: Tx, id: Int, wanted: Wanted) -> PlanVie
     }
   }
 
-  claim before stop_views(_, ahead, outlooks) {
+  claim before stop_views(_, ahead, outlooks, left_out) {
     any history.morning(_, date) returned morning {
-      date == wanted.date
-        and every i, station in ahead { is_replayed_for(outlooks[i], station, morning) }
+      date == wanted.date and every i, station in ahead {
+        is_replayed_for(outlooks[i], left_out[i], station, morning)
+      }
     }
   }
 
   // It's the one that the driver gets.
   claim if succeeds {
-    any stop_views(cargo, _, _) returned stops {
+    any stop_views(cargo, _, _, _) returned stops {
       result.stops == stops
         and result.capacity == cargo.capacity
         and result.starting_load == cargo.working + cargo.broken
@@ -188,16 +204,16 @@ fn show_plan(_: SignedIn<Text>, edit tx: Tx, id: Int, wanted: Wanted) -> PlanVie
   route = van_routes.station_ids(edit tx, id)
   rest = rest_of_route(route, wanted.from)
 
-  var ahead = List<Station>(), outlooks = List<Outlook>()
+  var ahead = List<Station>(), outlooks = List<Outlook>(), left_out = List<List<Date>>()
   for station_id in rest {
     invariant every i, station in ahead {
       any stations.find(_, asked) returned found { asked == rest[i] and found == station }
     }
 
     station = stations.find(edit tx, station_id)
-    outlooks.push(
-      replay.outlook(station.stock(), history.visits(edit tx, station.id, morning.comparable))
-    )
+    past = history.visits(edit tx, station.id, morning.comparable)
+    outlooks.push(replay.outlook(station.stock(), past.days))
+    left_out.push(past.left_out)
     ahead.push(station)
   }
 
@@ -205,6 +221,6 @@ fn show_plan(_: SignedIn<Text>, edit tx: Tx, id: Int, wanted: Wanted) -> PlanVie
     morning: morning.view(),
     capacity: cargo.capacity,
     starting_load: cargo.working + cargo.broken,
-    stops: stop_views(cargo, ahead, outlooks),
+    stops: stop_views(cargo, ahead, outlooks, left_out),
   }
 }

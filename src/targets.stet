@@ -25,6 +25,7 @@ data Target is Json {
   failures_if_left: Int,
   failures_at_target: Int,
   failures_by_level: List<Int>,
+  days_left_out: List<Date>,
 }
 
 // The station's stock, its failures at each level that fits beside the broken bicycles, and the
@@ -44,10 +45,14 @@ spec fn is_target_for(shown: Target, station: Station, past: [Day]) -> Bool {
     }
 }
 
-// It's that for the visits that were read for this station, on the morning's comparable days.
+// It's that for the visits that were read for this station, on the morning's comparable days, and
+// it lists the days that were left out of those.
 spec fn is_replayed_for(shown: Target, station: Station, morning: Morning) -> Bool {
   any history.visits(_, station_id, days) returned past {
-    station_id == station.id and days == morning.comparable and is_target_for(shown, station, past)
+    station_id == station.id
+      and days == morning.comparable
+      and is_target_for(shown, station, past.days)
+      and shown.days_left_out == past.left_out
   }
 }
 
@@ -55,17 +60,18 @@ fn target_of(edit tx: Tx, station: Station, morning: Morning) -> Target {
   claim if succeeds { is_replayed_for(result, station, morning) }
 
   (stock, past) = (station.stock(), history.visits(edit tx, station.id, morning.comparable))
-  outlook = replay.outlook(stock, past)
+  outlook = replay.outlook(stock, past.days)
   Target {
     station_id: station.id,
     name: station.name,
     available: stock.available,
     broken: stock.broken,
     target: outlook.target,
-    riders: past.sum(day => day.sum(visit => Int(visit.people))),
+    riders: past.days.sum(day => day.sum(visit => Int(visit.people))),
     failures_if_left: outlook.failures[stock.available],
     failures_at_target: outlook.failures[outlook.target],
     failures_by_level: outlook.failures,
+    days_left_out: past.left_out,
   }
 }
 
