@@ -147,8 +147,12 @@ Only tested:
 - That the turns leave room for reports, and for other accounts' plans.
 
 test/city.py runs two copies of the built server, and compares their stock, targets, plans and advice
-with a separate model.
+with a separate model. It also replays the most that one station can have: 10,000 entries on each of
+28 days, at 500 docks.
 
 With 2,000 stations and six million reports on four cores, a plan of 200 stops took half a second and
 the dock advice took six seconds, in under 100 MB. With a million reports, a batch of 1,000 rides
 took 90 ms, of which the database's check of the places was about 35.
+
+With a dock that had been stuck for 18 days (1,555,200 reports), each replay took under a tenth of a
+second. The dock advice for the largest station that's still replayed took half a second.

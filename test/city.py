@@ -34,6 +34,10 @@ def day_of(at):
     return (at + timedelta(hours=OFFSET - 5)).date()
 
 
+def start_of(date):
+    return NOW.replace(date.year, date.month, date.day, 5, 0, 0) - timedelta(hours=OFFSET)
+
+
 def is_working(date):
     return date.weekday() < 5
 
@@ -213,8 +217,8 @@ def stick_docks(city, rng):
         filled.add((station, date))
 
         # The first and the last second of the day are among the rides.
-        morning = NOW.replace(date.year, date.month, date.day, 5, 0, 0) - timedelta(hours=OFFSET)
-        times = [morning + timedelta(seconds=second) for second in [0, 86399, *rng.sample(range(1, 86399), total)]]
+        seconds = [0, 86399, *rng.sample(range(1, 86399), total)]
+        times = [start_of(date) + timedelta(seconds=second) for second in seconds]
         for at in times[-3:]:
             call("POST", *city.count(station, at, rng.choice([1, -1]), rng.choice([0, 1, 500])))
         for people in [7, 0]:
@@ -339,6 +343,38 @@ def check_advice(city):
     assert len(call("GET", "/dock-advice?extra_docks=500")["stations"]) == STATIONS
 
 
+def check_largest_replay(city):
+    """A station with the most docks has the most entries on all 28 days, and then one more on each.
+
+    That's too much for the model, but they're all departures, so each bicycle saves one a day.
+    """
+    station = call("POST", "/stations", {"name": "Busiest", "docks": 500})["id"]
+    van = call("POST", "/vans", {"name": "Red", "capacity": CAPACITY})["id"]
+    call("PUT", f"/vans/{van}/route", {"station_ids": [station]})
+    for date in [*RECENT, day_of(NOW) + timedelta(days=1)]:
+        call("PUT", f"/calendar/{date}", {"kind": "working"})
+
+    def depart(seconds):
+        for date, first in product(RECENT, range(0, len(seconds), BATCH)):
+            times = [start_of(date) + timedelta(seconds=second) for second in seconds[first:first + BATCH]]
+            call("POST", "/rides", {"reports": [city.ride(station, 2 * BICYCLES, "departure", at) for at in times]})
+
+    def check(days, left_out):
+        target = call("GET", f"/stations/{station}/target")["station"]
+        assert target["failures_by_level"] == [days * (MAX_ENTRIES - level) for level in range(501)]
+        assert list(every_item("/targets"))[-1] == target
+        [stop] = call("GET", f"/vans/{van}/plan")["stops"]
+        assert stop["target"] == target["target"] == (500 if days else 0)
+        [advice] = [each for each in call("GET", "/dock-advice?extra_docks=500")["stations"] if each["station_id"] == station]
+        assert (advice["failures_now"], advice["failures_saved"]) == (days * (MAX_ENTRIES - 500), days * 500)
+        assert target["days_left_out"] == stop["days_left_out"] == advice["days_left_out"] == left_out
+
+    depart(range(MAX_ENTRIES))
+    check(28, [])
+    depart([MAX_ENTRIES])
+    check(0, [str(date) for date in RECENT])
+
+
 def main():
     assert start(PORTS[0], zone="Nowhere/Land").wait(timeout=60) == 2
 
@@ -352,6 +388,7 @@ def main():
         check_stock(city)
         check_plans(city, check_targets(city))
         check_advice(city)
+        check_largest_replay(city)
     finally:
         for server in servers:
             server.terminate()
