@@ -3,23 +3,21 @@
 ## Open questions
 SPEC.md is a short brief. These are the choices that it leaves open, and the answer for now.
 
-- **Do vans collect broken bicycles?** Plans move working bicycles only. A broken one keeps its dock
-  through the whole replay, until someone repairs it or takes it away. So a station that's full of
-  broken bicycles turns everyone away, and its stop in the plan has nothing to do.
-- **May a van take a station away from its target, to help another?** No, even if that would turn
-  away fewer riders in all, and even if the station wouldn't miss them. An empty van passes a
-  station with ten bicycles that needs one, and then brings nothing to one that needs eight.
+- **May a van borrow from a station that the replay knows nothing about?** Yes. A new station, or one
+  whose days are all left out, has no failures at any level. So a plan may empty it or fill it to
+  help another, though it may have real riders. Taking it off the route prevents that.
 
 ## What must always hold
 1. A station's stock follows from the rides and van moves, in whatever order they're reported, and a
    report that's sent twice counts once.
 2. A broken bicycle occupies a dock, and never counts as available.
 3. A station's target has the fewest failures in the replay, with ties going to the least moving.
-4. A van's planned load stays between zero and its capacity at every stop.
-5. A driver is never told to pick up a bicycle that isn't available, or to drop one where there's no
-   free dock.
+4. A van's planned load stays between zero and its capacity, on leaving the depot and every stop.
+5. A plan can be driven as written. Every bicycle and dock that it needs is there, and no broken
+   bicycle is dropped off at a station.
 6. Only those whose job it is can report a ride, a van move, a broken bicycle or a count.
-7. No station is worse off for a van's planned visit.
+7. No station is worse off for a van's planned visit, and no other plan that the rules allow turns
+   away fewer riders.
 8. Only planners can tell who has an account. A token is shown once, and is never stored.
 9. However many replays one account asks for, reports are still saved and others get their plans.
 10. Once a planner is told that a token is ended or replaced, it no longer works.
@@ -27,6 +25,9 @@ SPEC.md is a short brief. These are the choices that it leaves open, and the ans
 12. A day is left out only when that station has over 10,000 entries in it, and the reply always
     says so.
 13. Leaving a day out never changes where a bicycle is.
+14. A plan keeps its promise. Once a stop at a station with no excess is carried out and reported,
+    and nothing else has changed, its `failures_if_left` has fallen by exactly `failures_saved`.
+15. The largest plan (200 stops, a van of 200, `collect=20`) answers, and doesn't hold up reports.
 
 ## Other rules
 **Stock**
@@ -57,8 +58,8 @@ SPEC.md is a short brief. These are the choices that it leaves open, and the ans
   tomorrow's, which may be another kind of day. A day that's over is refused.
 - "The least moving" is the smallest difference between the target and the working bicycles that
   are at the station now.
-- Each day is replayed from the same starting level, with today's docks and today's broken bicycles.
-  Van moves aren't replayed.
+- Each day is replayed from the same starting level, with today's docks and today's broken bicycles,
+  less any that a plan's stop collects. Van moves aren't replayed.
 - A failure is one person who finds no bicycle or no dock. Both count the same, and that person
   doesn't come back or try another station.
 - The people in a count all arrive at its `at`, and those who want a dock go first at any instant. A
@@ -69,10 +70,19 @@ SPEC.md is a short brief. These are the choices that it leaves open, and the ans
 
 **Vans and docks**
 - A station is on one route at most, and only once.
-- A plan starts from what's on the van now, so load it at the depot before asking. It may end with
-  bicycles aboard.
-- If a van can't bring every stop to its target, its plan is the one with the fewest failures, and
-  then the least moving.
-- A van with more bicycles on record than it holds gets no plan, until the drop-offs are reported.
+- A plan starts from what's on the van now, and may end with bicycles aboard. Asking records nothing.
+- A plan may leave a station at any level that fits, even away from its target, so long as it has no
+  more failures than if the van had passed it by. A stop's `target` is the station's as it is now.
+- With `?depot=N` the van first unloads all its broken bicycles. It may then pick up at most N working
+  ones, or drop some off.
+- With `?collect=N`, from 0 to 20, it may collect N broken bicycles in all, besides those aboard. It
+  takes a station's lowest numbers, and none where there's excess. They stay aboard to the end.
+- A collected bicycle's dock is free for a drop-off at that stop. Only the load on leaving has to fit.
+- The plan is the one with the fewest failures, then the most collected, then the least moving of
+  working bicycles, the depot's included, and then the smallest pickup at the depot. The same records
+  and request give the same plan.
+- An empty `?depot=` or `?collect=` gets 400, as does a number that doesn't fit in 64 bits.
+- A van with more bicycles on record than it holds gets no plan, even at the depot, until the
+  drop-offs are reported.
 - The dock advice replays both kinds of day, each from its own best level, as if the vans always
   reached it. Stations that would save as many are listed by id.
