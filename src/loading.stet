@@ -2,7 +2,8 @@
 //
 // A van can't always bring every station to its target, since it may run out of bicycles or of
 // space. Serving the stops as they come would spend the last bicycles where they matter little, so
-// this searches for the plan that leaves the fewest failures on the whole route.
+// this searches for the plan that leaves the fewest failures on the whole route. On the way it may
+// borrow a station's bicycles or docks, so long as the station doesn't miss them.
 import ./replay { Outlook }
 
 pub type Capacity = Int where 1 <= it <= 200
@@ -18,8 +19,10 @@ pub data Step { pick_up: Size, drop_off: Size, load: Int }
 // Here a plan is the level that the van leaves at each stop. `aboard` is the working bicycles that
 // it sets out with, and `space` is the most of those that it can hold.
 
-spec fn is_toward_target(stop: Outlook, level: Int) -> Bool {
-  stop.stock.available <= level <= stop.target or stop.target <= level <= stop.stock.available
+// The level fits, and has no more failures than if the van had passed by.
+spec fn is_allowed(stop: Outlook, level: Int) -> Bool {
+  0 <= level <= stop.stock.available + stop.stock.free
+    and stop.failures[level] <= stop.failures[stop.stock.available]
 }
 
 spec fn is_possible(stops: [Outlook], levels: [Int], aboard: Int, space: Int) -> Bool {
@@ -27,7 +30,7 @@ spec fn is_possible(stops: [Outlook], levels: [Int], aboard: Int, space: Int) ->
 
   if stops.size == 0 or levels.size == 0 { return stops.size == levels.size }
   after = aboard + stops[0].stock.available - levels[0]
-  is_toward_target(stops[0], levels[0])
+  is_allowed(stops[0], levels[0])
     and 0 <= after <= space
     and is_possible(stops[1..], levels[1..], after, space)
 }
@@ -96,16 +99,22 @@ fn best_plan(stops: [Outlook], aboard: Size, space: Size, later: [Plan]) -> Plan
 
   stop = stops[0]
   now = stop.stock.available
-  lowest = max(min(now, stop.target), now - (space - aboard))
-  highest = min(max(now, stop.target), now + aboard)
+  lowest = max(0, now - (space - aboard))
+  highest = min(stop.stock.room(), now + aboard)
 
   var best: Int = now, best_cost = cost_with(stop, now, aboard, later)
   for level in lowest..highest + 1 {
     invariant every tried in lowest..level {
       rest = later[aboard + now - tried].cost
-      is_at_most(best_cost, stop.failures[tried] + rest.failures, (tried - now).abs() + rest.moving)
+      not is_allowed(stop, tried)
+        or is_at_most(
+          best_cost,
+          stop.failures[tried] + rest.failures,
+          (tried - now).abs() + rest.moving,
+        )
     }
 
+    if stop.failures[level] > stop.failures[now] { continue }
     cost = cost_with(stop, level, aboard, later)
     if is_cheaper(cost, best_cost) {
       best = level
@@ -153,13 +162,13 @@ pub fn plan(cargo: Cargo, stops: [Outlook]) -> List<Step> {
 
   claim every step in result { step.pick_up == 0 or step.drop_off == 0 }
 
-  // No station is worse off for the visit, and no bicycle is lifted in vain.
+  // No station is worse off for the visit.
   claim every i, step in result {
     (failures, now) = (stops[i].failures, stops[i].stock.available)
-    failures[now] - failures[now - step.pick_up + step.drop_off] >= step.pick_up + step.drop_off
+    failures[now - step.pick_up + step.drop_off] <= failures[now]
   }
 
-  // The plan moves stations toward their targets, and no other that does so leaves fewer failures.
+  // No other plan that harms no station leaves fewer failures.
   spec space = cargo.capacity - cargo.broken
   claim is_best_plan(stops, levels_left(stops, result), cargo.working, space)
 

@@ -52,11 +52,12 @@ type Route = List<Drawn> where it.size <= 4
 fn try_everything(stops: [Outlook], aboard: Int, space: Int) -> (Int, Int) {
   stop = stops.first() else return (0, 0)
   var outcomes = List<(Int, Int)>()
-  for level in min(stop.stock.available, stop.target)..=max(stop.stock.available, stop.target) {
+  for level, left in stop.failures {
+    if left > stop.failures[stop.stock.available] { continue }
     taken = stop.stock.available - level
     if not (0 <= aboard + taken <= space) { continue }
     (failures, moving) = try_everything(stops[1..], aboard + taken, space)
-    outcomes.push((failures + stop.failures[level], moving + taken.abs()))
+    outcomes.push((failures + left, moving + taken.abs()))
   }
 
   outcomes.sorted()[0]

@@ -110,11 +110,11 @@ fn stop_views(
       and (stop.pick_up == 0 or stop.drop_off == 0)
   }
 
-  // Each bicycle that's moved saves a rider, and no other plan does better.
+  // No station is worse off, and no other plan does better.
   claim every i, stop in result {
     failures = outlooks[i].failures
     stop.failures_saved == failures[stop.available] - failures[level_left(stop)]
-      and stop.failures_saved >= stop.pick_up + stop.drop_off
+      and stop.failures_saved >= 0
   }
 
   claim loading.is_best_plan(

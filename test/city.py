@@ -272,10 +272,11 @@ def least_cost(stops, aboard, space):
     to leave each stop with each load.
     """
     costs = {aboard: (0, 0)}
-    for available, target, curve in stops:
+    for available, _, curve in stops:
+        harmless = [level for level, left in enumerate(curve) if left <= curve[available]]
         ways = defaultdict(list)
         for load, (refused, moved) in costs.items():
-            for level in range(min(available, target), max(available, target) + 1):
+            for level in harmless:
                 taken = available - level
                 if 0 <= load + taken <= space:
                     ways[load + taken].append((refused + curve[level], moved + abs(taken)))
@@ -299,7 +300,7 @@ def check_plan(city, targets, van, capacity, route):
         load += available - left
         assert (stop["available"], stop["target"]) == (available, target), stop
         assert broken <= load <= capacity and stop["load"] == load, stop
-        assert min(available, target) <= left <= max(available, target), stop
+        assert 0 <= left < len(curve) and curve[left] <= curve[available], stop
         assert stop["failures_saved"] == curve[available] - curve[left], stop
         assert stop["days_left_out"] == city.left_out(stop["station_id"], COMPARABLE), stop
         refused += curve[left]
