@@ -33,6 +33,12 @@ fn show_bicycle(_: SignedIn<Text>, number: Int) -> Bicycle {
   error.found(db.one<Bicycle>("select * from {access.bicycles()} where number = {number}"))
 }
 
+pub fn broken_aboard(edit tx: Tx, van_id: Int) -> List<Int> {
+  tx.all<Int>(
+    "select number from {access.bicycles()} where van_id = {van_id} and is_broken order by number"
+  )
+}
+
 data Condition is Json { is_broken: Bool }
 
 // A bicycle that no report has named yet can be marked too, so that it's known to be broken when

@@ -14,7 +14,7 @@ fn quantities(
   broken: Size,
   stops: [Outlook],
 ) -> List<(Int, Int, Int)> {
-  plan(Cargo { capacity, working, broken }, stops)
+  plan(Cargo { capacity, working, broken }, Options {}, stops).steps
     .map(step => (Int(step.pick_up), Int(step.drop_off), step.load))
 }
 
@@ -68,6 +68,7 @@ test "the plan is as good as trying everything" (
   working: Small,
   broken: Small,
   spare: Small,
+  depot: Small?,
 ) {
   stops = route.map(
     drawn => replay.outlook(
@@ -77,8 +78,11 @@ test "the plan is as good as trying everything" (
   )
   capacity = max(working + broken + spare, 1)
 
-  var failures = 0, moving = 0
-  for i, step in plan(Cargo { capacity, working, broken }, stops) {
+  night =
+    plan(Cargo { capacity, working, broken }, Options { depot: depot.map(n => Spare(n)) }, stops)
+
+  var failures = 0, moving = night.depot.pick_up + night.depot.drop_off
+  for i, step in night.steps {
     (stop, now) = (stops[i], stops[i].stock.available)
     left = stop.failures[now - step.pick_up + step.drop_off]
     expect left <= stop.failures[now]  // No station is worse off for the van's visit.
@@ -86,5 +90,18 @@ test "the plan is as good as trying everything" (
     moving += step.pick_up + step.drop_off
   }
 
-  expect (failures, moving) == try_everything(stops, working, capacity - broken)
+  space = if depot is none { capacity - broken } else { capacity }
+  (fewest, most) = if depot is some(n) {
+    (0, min(working + n, capacity))
+  } else {
+    (Int(working), Int(working))
+  }
+
+  var outcomes = List<(Int, Int, Int)>()
+  for aboard in fewest..=most {
+    (left, moved) = try_everything(stops, aboard, space)
+    outcomes.push((left, moved + (aboard - working).abs(), max(aboard - working, 0)))
+  }
+
+  expect (failures, moving, Int(night.depot.pick_up)) == outcomes.sorted()[0]
 }

@@ -4,7 +4,7 @@ import json
 import keys
 import server/scenarios { Reply }
 import ./scenes {
-  assign_route, count_turned_away, move_van, new_station, new_van, planner, with_server,
+  assign_route, count_turned_away, mark, move_van, new_station, new_van, planner, with_server,
 }
 
 with scenarios, Keys, keys.KeyChecks = scenes.server_keys()
@@ -36,6 +36,10 @@ fn put_aboard(bicycles: List<Int>) {
   expect move_van(planner(), van, none, "2027-03-01T07:00", picked_up: bicycles).status() == 200
 }
 
+fn mark_broken(bicycles: [Int]) {
+  for bicycle in bicycles { expect mark(planner(), bicycle, true).status() == 200 }
+}
+
 fn found_empty(station_id: Int, people: Int, days: [Str] = [day_a]) {
   for day in days {
     expect count_turned_away(planner(), station_id, "{day}T07:00", "bicycle", people).status()
@@ -54,6 +58,11 @@ Stop is json.Json
 
 fn stops(query: Str = "") -> List<Stop> { json.decode<List<Stop>>(plan(query).json_at("stops")) }
 
+data Depot { unload: List<Int> = [], pick_up: Int = 0, drop_off: Int = 0, load: Int = 0 }
+Depot is json.Json
+
+fn depot(query: Str) -> Depot { json.decode<Depot>(plan(query).json_at("depot")) }
+
 // ## Lending
 
 test "a station lends the bicycles that nobody needs there" {
@@ -64,6 +73,11 @@ test "a station lends the bicycles that nobody needs there" {
 
     expect stops() == [Stop { pick_up: 8, load: 8 }, Stop { drop_off: 8, failures_saved: 8 }]
     expect plan().int_at("stops.0.target") == 10
+    expect plan().json_at("depot") == "null"
+
+    // Loading at the depot would be as much moving.
+    expect stops("?depot=20") == stops()
+    expect plan("?depot=20").json_at("depot") == `{"unload":[],"pick_up":0,"drop_off":0,"load":0}`
   })
 }
 
@@ -87,5 +101,64 @@ test "a station lends its docks, so that a full van has space for the next" {
       == [Stop { drop_off: 3, load: 1 }, Stop { pick_up: 3, load: 4, failures_saved: 3 }]
     expect plan().int_at("stops.0.target") == 0
     expect stops("?from={hill}") == [Stop { load: 4 }]
+
+    expect depot("?from={hill}&depot=0") == Depot { drop_off: 3, load: 1 }
+    expect stops("?from={hill}&depot=0") == [Stop { pick_up: 3, load: 4, failures_saved: 3 }]
+  })
+}
+
+// ## The depot
+
+test "the depot takes the broken bicycles, and gives what it can spare" {
+  with_town(capacity: 8, () => {
+    put_aboard([32, 31])
+    mark_broken([32, 31])
+    found_empty(quay, 3)
+    found_empty(hill, 5, [day_a, day_b])
+
+    expect plan("?depot=20").int_at("starting_load") == 2
+    expect depot("?depot=20") == Depot { unload: [31, 32], pick_up: 8, load: 8 }
+    expect stops("?depot=20") == [
+      Stop { drop_off: 3, load: 5, failures_saved: 3 },
+      Stop { drop_off: 5, failures_saved: 10 },
+    ]
+    expect plan("?depot={Int.max_value()}").body == plan("?depot=20").body
+
+    expect depot("?depot=6") == Depot { unload: [31, 32], pick_up: 6, load: 6 }
+    expect stops("?depot=6") == [
+      Stop { drop_off: 1, load: 5, failures_saved: 1 },
+      Stop { drop_off: 5, failures_saved: 10 },
+    ]
+    expect stops() == [Stop { load: 2 }, Stop { load: 2 }]
+  })
+}
+
+test "a van with no stops only unloads its own broken bicycles" {
+  with_town(() => {
+    _ = assign_route(van, [])
+    put_aboard([1, 100, 20])
+    _ = move_van(planner(), new_van("Red", 5), none, "2027-03-01T07:00", picked_up: [3])
+    mark_broken([100, 20, 3, 4])
+    expect depot("?depot=5") == Depot { unload: [20, 100], load: 1 }
+  })
+}
+
+test "an option that's out of range or isn't a whole number is refused" {
+  with_town(() => {
+    for option in ["depot=-1", "depot=1.5", "depot=many", "depot="] {
+      expect plan("?{option}").status() == 400
+    }
+
+    expect plan("?date=&from=").body == plan().body
+  })
+}
+
+test "an overloaded van gets no plan, even at the depot" {
+  with_town(capacity: 2, () => {
+    put_aboard([1, 2, 3])
+    expect plan().status() == 409 and plan("?depot=0").status() == 409
+
+    mark_broken([3])
+    expect plan("?depot=0").status() == 409
   })
 }

@@ -5,8 +5,9 @@ import json { Json }
 import time { Date }
 import server/db { Tx }
 import server/http { SignedIn }
+import ./bicycles
 import ./history { Morning, MorningView }
-import ./loading { Cargo }
+import ./loading { Cargo, Options }
 import ./replay { Outlook }
 import ./stations { Station }
 import ./turns
@@ -20,6 +21,8 @@ pub fn add_routes(edit router: http.Router<Text>) {
 // `from` is the station that the van comes to next, if it has already been to those before it.
 data Wanted is http.Query { date: Date? = none, from: Int? = none }
 
+data DepotView { unload: List<Int>, pick_up: Int, drop_off: Int, load: Int }
+
 data StopView {
   station_id: Int,
   name: Text,
@@ -32,12 +35,15 @@ data StopView {
   days_left_out: List<Date>,
 }
 
-data PlanView is Json {
+data PlanView {
   morning: MorningView,
   capacity: Int,
   starting_load: Int,
+  depot: DepotView?,
   stops: List<StopView>,
 }
+
+PlanView is Json { writes_null = true }
 
 fn cargo_of(van: Van) -> Cargo {
   claim fails == (van.working + van.broken > van.capacity)
@@ -75,18 +81,22 @@ fn rest_of_route(route: [Int], from: Int?) -> [Int] {
 
 spec fn level_left(stop: StopView) -> Int { stop.available - stop.pick_up + stop.drop_off }
 
-// What the driver reads for each of the stations ahead.
-fn stop_views(
+// What the driver reads for the depot, and for each of the stations ahead.
+fn plan_view(
+  morning: Morning,
   cargo: Cargo,
+  options: Options,
+  unload: [Int],
   ahead: [Station],
   outlooks: [Outlook],
   left_out: [List<Date>],
-) -> List<StopView> {
+) -> PlanView {
   proved require outlooks.size == ahead.size and left_out.size == ahead.size
   proved require every i, station in ahead { outlooks[i].stock == station.stock() }
-  claim result.size == ahead.size
+  claim result.capacity == cargo.capacity and result.starting_load == cargo.working + cargo.broken
+  claim result.stops.size == ahead.size
 
-  claim every i, stop in result {
+  claim every i, stop in result.stops {
     stop.station_id == ahead[i].id
       and stop.name == ahead[i].name
       and stop.available == ahead[i].available()
@@ -94,40 +104,64 @@ fn stop_views(
       and stop.days_left_out == left_out[i]
   }
 
+  // At the depot, the broken bicycles come off, and it gives no more than it can spare.
+  claim (result.depot is none) == (options.depot is none)
+  claim if result.depot is some(depot) and options.depot is some(spare) {
+    depot.unload == unload
+      and 0 <= depot.pick_up <= spare
+      and 0 <= depot.drop_off <= cargo.working
+      and (depot.pick_up == 0 or depot.drop_off == 0)
+      and depot.load == cargo.working + depot.pick_up - depot.drop_off
+      and 0 <= depot.load <= cargo.capacity
+  }
+
   // The load follows from the quantities, and stays between zero and the van's capacity. It never
   // falls below the broken bicycles, so none of those is dropped off.
-  claim every i, stop in result {
-    arriving = if i == 0 { cargo.working + cargo.broken } else { result[i - 1].load }
+  spec first_load = if result.depot is some(depot) { depot.load } else { result.starting_load }
+  spec kept = if result.depot is none { cargo.broken } else { 0 }
+  claim every i, stop in result.stops {
+    arriving = if i == 0 { first_load } else { result.stops[i - 1].load }
     stop.load == arriving + stop.pick_up - stop.drop_off
   }
 
-  claim every stop in result { 0 <= cargo.broken <= stop.load <= cargo.capacity }
+  claim every stop in result.stops { 0 <= kept <= stop.load <= cargo.capacity }
 
   // The driver finds a working bicycle for each pickup, and an empty dock for each drop-off.
-  claim every i, stop in result {
+  claim every i, stop in result.stops {
     0 <= stop.pick_up <= ahead[i].available()
       and 0 <= stop.drop_off <= max(ahead[i].docks - ahead[i].working - ahead[i].broken, 0)
       and (stop.pick_up == 0 or stop.drop_off == 0)
   }
 
   // No station is worse off, and no other plan does better.
-  claim every i, stop in result {
+  claim every i, stop in result.stops {
     failures = outlooks[i].failures
     stop.failures_saved == failures[stop.available] - failures[level_left(stop)]
       and stop.failures_saved >= 0
   }
 
   claim loading.is_best_plan(
+    cargo,
+    options,
     outlooks,
-    result.map(stop => level_left(stop)),
-    cargo.working,
-    cargo.capacity - cargo.broken,
+    first_load - kept,
+    result.stops.map(stop => level_left(stop)),
   )
 
-  steps = loading.plan(cargo, outlooks)
+  loading.Night { depot, steps } = loading.plan(cargo, options, outlooks)
   stops = List.filled_by(steps.size, i => stop_view(ahead[i], outlooks[i], left_out[i], steps[i]))
   prove stops.map(stop => level_left(stop)) == loading.levels_left(outlooks, steps)
-  stops
+  PlanView {
+    morning: morning.view(),
+    capacity: cargo.capacity,
+    starting_load: cargo.working + cargo.broken,
+    depot: if options.depot is none { none } else { depot_view(unload, depot) },
+    stops,
+  }
+}
+
+fn depot_view(unload: [Int], step: loading.Step) -> DepotView {
+  DepotView { unload, pick_up: step.pick_up, drop_off: step.drop_off, load: step.load }
 }
 
 fn stop_view(station: Station, outlook: Outlook, left_out: [Date], step: loading.Step) -> StopView {
@@ -162,16 +196,22 @@ spec fn is_replayed_for(
   }
 }
 
-fn show_plan(_: SignedIn<Text>, edit tx: Tx, id: Int, wanted: Wanted) -> PlanView {
+fn show_plan(
+  _: SignedIn<Text>,
+  edit tx: Tx,
+  id: Int,
+  wanted: Wanted,
+  options: Options,
+) -> PlanView {
   // The plan is made for this van as it was read, and for the rest of its route in order.
-  claim before stop_views(cargo, _, _, _) {
+  claim before plan_view(_, cargo, _, _, _, _, _) {
     any vans.find(_, asked) returned van {
       asked == id
         and (cargo.capacity, cargo.working, cargo.broken) == (van.capacity, van.working, van.broken)
     }
   }
 
-  claim before stop_views(_, ahead, _, _) {
+  claim before plan_view(_, _, _, _, ahead, _, _) {
     any van_routes.station_ids(_, van_id) returned route {
       van_id == id
         and rest_of_route(route, wanted.from) returns rest
@@ -182,7 +222,7 @@ fn show_plan(_: SignedIn<Text>, edit tx: Tx, id: Int, wanted: Wanted) -> PlanVie
     }
   }
 
-  claim before stop_views(_, ahead, outlooks, left_out) {
+  claim before plan_view(_, _, _, _, ahead, outlooks, left_out) {
     any history.morning(_, date) returned morning {
       date == wanted.date and every i, station in ahead {
         is_replayed_for(outlooks[i], left_out[i], station, morning)
@@ -192,11 +232,7 @@ fn show_plan(_: SignedIn<Text>, edit tx: Tx, id: Int, wanted: Wanted) -> PlanVie
 
   // It's the one that the driver gets.
   claim if succeeds {
-    any stop_views(cargo, _, _, _) returned stops {
-      result.stops == stops
-        and result.capacity == cargo.capacity
-        and result.starting_load == cargo.working + cargo.broken
-    }
+    any plan_view(_, _, given, _, _, _, _) returned view { given == options and result == view }
   }
 
   cargo = cargo_of(vans.find(edit tx, id))
@@ -217,10 +253,6 @@ fn show_plan(_: SignedIn<Text>, edit tx: Tx, id: Int, wanted: Wanted) -> PlanVie
     ahead.push(station)
   }
 
-  PlanView {
-    morning: morning.view(),
-    capacity: cargo.capacity,
-    starting_load: cargo.working + cargo.broken,
-    stops: stop_views(cargo, ahead, outlooks, left_out),
-  }
+  unload: List<Int> = if options.depot is none { [] } else { bicycles.broken_aboard(edit tx, id) }
+  plan_view(morning, cargo, options, unload, ahead, outlooks, left_out)
 }
