@@ -53,35 +53,41 @@ pub spec fn is_target(target: Int, days: [Day], room: Int, now: Int) -> Bool {
 
 // ## The replay
 
-fn replay_day(room: Size, start: Size, visits: [Visit]) -> Int {
-  require start <= room
-  claim result == turned_away(room, start, visits)
+// One day's failures. Each starting level from `low` to `high` has the fewest, and each bicycle
+// short of those or beyond them turns one more rider away.
+data Bowl { fewest: Int, low: Int, high: Int }
 
-  var level: Int = start, failures = 0
+fn Bowl.failures(self, start: Int) -> Int { @fewest + max(@low - start, 0) + max(start - @high, 0) }
+
+// Replays every starting level in one pass. Once a start has run empty or full, it follows the same
+// course as its neighbor, so only those from `low` to `high` still differ. They've all changed by
+// `shift`.
+fn replay_day(room: Size, visits: [Visit]) -> Bowl {
+  claim every start in 0..=room { result.failures(start) == turned_away(room, start, visits) }
+
+  var fewest = 0, low = 0, high: Int = room, shift = 0
   for at, visit in visits {
-    invariant level == level_after(room, start, visits[..at])
-
-    level += if visit.wanted is :bicycle { -visit.people } else { visit.people }
-    if level < 0 {
-      failures -= level
-      level = 0
-    } else if level > room {
-      failures += level - room
-      level = room
+    invariant 0 <= low <= high <= room and 0 <= low + shift and high + shift <= room
+    invariant every start in 0..=room {
+      level_after(room, start, visits[..at]) == min(max(start, low), high) + shift
+        and turned_away(room, start, visits[..at])
+          == fewest + max(low - start, 0) + max(start - high, 0)
     }
+
+    shift += if visit.wanted is :bicycle { -visit.people } else { visit.people }
+    if high + shift < 0 {
+      fewest -= high + shift
+      shift = -high
+    } else if low + shift > room {
+      fewest += low + shift - room
+      shift = room - low
+    }
+
+    low = max(low, -shift)
+    high = min(high, room - shift)
   }
 
-  failures
-}
-
-fn replay_days(room: Size, start: Size, days: [Day]) -> Int {
-  require start <= room
-  claim result == failures_over(days, room, start)
-
-  var failures = 0
-  for day in days { failures += replay_day(room, start, day) }
-
-  failures
+  Bowl { fewest, low, high }
 }
 
 // The failures at each starting level, from empty to full.
@@ -89,7 +95,16 @@ pub fn failures_by_level(room: Size, days: [Day]) -> List<Int> {
   claim result.size == room + 1
   claim every start in 0..=room { result[start] == failures_over(days, room, start) }
 
-  List.filled_by(room + 1, start => replay_days(room, start, days))
+  var failures = List.filled(room + 1, 0)
+  for at, day in days {
+    invariant failures.size == room + 1
+    invariant every start in 0..=room { failures[start] == failures_over(days[..at], room, start) }
+
+    bowl = replay_day(room, day)
+    failures = List.filled_by(room + 1, start => failures[start] + bowl.failures(start))
+  }
+
+  failures
 }
 
 // ## The target
