@@ -15,7 +15,7 @@ import ./van_routes
 import ./vans { Van }
 
 pub fn add_routes(edit router: http.Router<Text>) {
-  turns.add_replay(edit router, "GET /vans/:id/plan", show_plan)
+  turns.add_read(edit router, "GET /vans/:id/plan", show_plan)
 }
 
 // `from` is the station that the van comes to next, if it has already been to those before it.
@@ -81,33 +81,32 @@ fn rest_of_route(route: [Int], from: Int?) -> [Int] {
 
 spec fn level_left(stop: StopView) -> Int { stop.available - stop.pick_up + stop.drop_off }
 
+// A station that the van has yet to visit, with its replay.
+type Ahead { station: Station, outlook: Outlook, left_out: List<Date> }
+  claim @outlook.stock == @station.stock()
+
+// All that a plan needs from the database.
+data Records { morning: Morning, cargo: Cargo, unload: List<Int>, ahead: List<Ahead> }
+
 // What the driver reads for the depot, and for each of the stations ahead.
-fn plan_view(
-  morning: Morning,
-  cargo: Cargo,
-  options: Options,
-  unload: [Int],
-  ahead: [Station],
-  outlooks: [Outlook],
-  left_out: [List<Date>],
-) -> PlanView {
-  proved require outlooks.size == ahead.size and left_out.size == ahead.size
-  proved require every i, station in ahead { outlooks[i].stock == station.stock() }
+fn plan_view(records: Records, options: Options) -> PlanView {
+  spec cargo = records.cargo
+  spec ahead = records.ahead
   claim result.capacity == cargo.capacity and result.starting_load == cargo.working + cargo.broken
   claim result.stops.size == ahead.size
 
   claim every i, stop in result.stops {
-    stop.station_id == ahead[i].id
-      and stop.name == ahead[i].name
-      and stop.available == ahead[i].available()
-      and stop.target == outlooks[i].target
-      and stop.days_left_out == left_out[i]
+    stop.station_id == ahead[i].station.id
+      and stop.name == ahead[i].station.name
+      and stop.available == ahead[i].station.available()
+      and stop.target == ahead[i].outlook.target
+      and stop.days_left_out == ahead[i].left_out
   }
 
   // At the depot, the broken bicycles come off, and it gives no more than it can spare.
   claim (result.depot is none) == (options.depot is none)
   claim if result.depot is some(depot) and options.depot is some(spare) {
-    depot.unload == unload
+    depot.unload == records.unload
       and 0 <= depot.pick_up <= spare
       and 0 <= depot.drop_off <= cargo.working
       and (depot.pick_up == 0 or depot.drop_off == 0)
@@ -128,14 +127,15 @@ fn plan_view(
 
   // The driver finds a working bicycle for each pickup, and an empty dock for each drop-off.
   claim every i, stop in result.stops {
-    0 <= stop.pick_up <= ahead[i].available()
-      and 0 <= stop.drop_off <= max(ahead[i].docks - ahead[i].working - ahead[i].broken, 0)
+    station = ahead[i].station
+    0 <= stop.pick_up <= station.available()
+      and 0 <= stop.drop_off <= max(station.docks - station.working - station.broken, 0)
       and (stop.pick_up == 0 or stop.drop_off == 0)
   }
 
   // No station is worse off, and no other plan does better.
   claim every i, stop in result.stops {
-    failures = outlooks[i].failures
+    failures = ahead[i].outlook.failures
     stop.failures_saved == failures[stop.available] - failures[level_left(stop)]
       and stop.failures_saved >= 0
   }
@@ -143,19 +143,20 @@ fn plan_view(
   claim loading.is_best_plan(
     cargo,
     options,
-    outlooks,
+    ahead.map(each => each.outlook),
     first_load - kept,
     result.stops.map(stop => level_left(stop)),
   )
 
-  loading.Night { depot, steps } = loading.plan(cargo, options, outlooks)
-  stops = List.filled_by(steps.size, i => stop_view(ahead[i], outlooks[i], left_out[i], steps[i]))
+  outlooks = records.ahead.map(each => each.outlook)
+  loading.Night { depot, steps } = loading.plan(records.cargo, options, outlooks)
+  stops = List.filled_by(steps.size, i => stop_view(records.ahead[i], steps[i]))
   prove stops.map(stop => level_left(stop)) == loading.levels_left(outlooks, steps)
   PlanView {
-    morning: morning.view(),
-    capacity: cargo.capacity,
-    starting_load: cargo.working + cargo.broken,
-    depot: if options.depot is none { none } else { depot_view(unload, depot) },
+    morning: records.morning.view(),
+    capacity: records.cargo.capacity,
+    starting_load: records.cargo.working + records.cargo.broken,
+    depot: if options.depot is none { none } else { depot_view(records.unload, depot) },
     stops,
   }
 }
@@ -164,7 +165,8 @@ fn depot_view(unload: [Int], step: loading.Step) -> DepotView {
   DepotView { unload, pick_up: step.pick_up, drop_off: step.drop_off, load: step.load }
 }
 
-fn stop_view(station: Station, outlook: Outlook, left_out: [Date], step: loading.Step) -> StopView {
+fn stop_view(ahead: Ahead, step: loading.Step) -> StopView {
+  Ahead { station, outlook, left_out } = ahead
   available = outlook.stock.available
   left = available - step.pick_up + step.drop_off
   StopView {
@@ -182,57 +184,40 @@ fn stop_view(station: Station, outlook: Outlook, left_out: [Date], step: loading
 
 // The outlook is a replay of the visits that were read for this station, on the comparable days,
 // and `left_out` lists the days that were left out of those.
-spec fn is_replayed_for(
-  outlook: Outlook,
-  left_out: [Date],
-  station: Station,
-  morning: Morning,
-) -> Bool {
+spec fn is_replayed_for(ahead: Ahead, morning: Morning) -> Bool {
   any history.visits(_, station_id, days) returned past {
-    station_id == station.id
+    station_id == ahead.station.id
       and days == morning.comparable
-      and outlook == replay.outlook(station.stock(), past.days)
-      and left_out == past.left_out
+      and ahead.outlook == replay.outlook(ahead.station.stock(), past.days)
+      and ahead.left_out == past.left_out
   }
 }
 
-fn show_plan(
-  _: SignedIn<Text>,
-  edit tx: Tx,
-  id: Int,
-  wanted: Wanted,
-  options: Options,
-) -> PlanView {
-  // The plan is made for this van as it was read, and for the rest of its route in order.
-  claim before plan_view(_, cargo, _, _, _, _, _) {
+fn read_records(edit tx: Tx, id: Int, wanted: Wanted, options: Options) -> Records {
+  // They're of this van as it was read, and of the rest of its route in order.
+  claim if succeeds {
     any vans.find(_, asked) returned van {
+      cargo = result.cargo
       asked == id
         and (cargo.capacity, cargo.working, cargo.broken) == (van.capacity, van.working, van.broken)
     }
   }
 
-  claim before plan_view(_, _, _, _, ahead, _, _) {
+  claim if succeeds {
     any van_routes.station_ids(_, van_id) returned route {
       van_id == id
         and rest_of_route(route, wanted.from) returns rest
-        and rest.size == ahead.size
-        and every i, station in ahead {
-          any stations.find(_, asked) returned found { asked == rest[i] and found == station }
+        and rest.size == result.ahead.size
+        and every i, each in result.ahead {
+          any stations.find(_, asked) returned found { asked == rest[i] and found == each.station }
         }
     }
   }
 
-  claim before plan_view(_, _, _, _, ahead, outlooks, left_out) {
-    any history.morning(_, date) returned morning {
-      date == wanted.date and every i, station in ahead {
-        is_replayed_for(outlooks[i], left_out[i], station, morning)
-      }
-    }
-  }
-
-  // It's the one that the driver gets.
   claim if succeeds {
-    any plan_view(_, _, given, _, _, _, _) returned view { given == options and result == view }
+    any history.morning(_, date) returned morning {
+      date == wanted.date and every each in result.ahead { is_replayed_for(each, morning) }
+    }
   }
 
   cargo = cargo_of(vans.find(edit tx, id))
@@ -240,19 +225,37 @@ fn show_plan(
   route = van_routes.station_ids(edit tx, id)
   rest = rest_of_route(route, wanted.from)
 
-  var ahead = List<Station>(), outlooks = List<Outlook>(), left_out = List<List<Date>>()
+  var ahead = List<Ahead>()
   for station_id in rest {
-    invariant every i, station in ahead {
-      any stations.find(_, asked) returned found { asked == rest[i] and found == station }
+    invariant every i, each in ahead {
+      any stations.find(_, asked) returned found { asked == rest[i] and found == each.station }
     }
 
     station = stations.find(edit tx, station_id)
     past = history.visits(edit tx, station.id, morning.comparable)
-    outlooks.push(replay.outlook(station.stock(), past.days))
-    left_out.push(past.left_out)
-    ahead.push(station)
+    outlook = replay.outlook(station.stock(), past.days)
+    ahead.push(Ahead { station, outlook, left_out: past.left_out })
   }
 
   unload: List<Int> = if options.depot is none { [] } else { bicycles.broken_aboard(edit tx, id) }
-  plan_view(morning, cargo, options, unload, ahead, outlooks, left_out)
+  Records { morning, cargo, unload, ahead }
+}
+
+fn show_plan(
+  _: SignedIn<Text>,
+  request: http.Request,
+  id: Int,
+  wanted: Wanted,
+  options: Options,
+) -> PlanView {
+  // The driver gets the plan for what was read, with the options that were asked for.
+  claim if succeeds {
+    any read_records(_, van_id, asked, given) returned records {
+      (van_id, asked, given) == (id, wanted, options) and result == plan_view(records, options)
+    }
+  }
+
+  // The search can take seconds, so it holds neither a connection nor this core.
+  records = db.snapshot(tx => read_records(edit tx, id, wanted, options))
+  request.compute(() => plan_view(records, options))
 }

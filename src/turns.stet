@@ -3,7 +3,6 @@
 import error
 import server/db { Tx }
 import server/http
-import server/marks
 import server/slots
 import server/verbs { Verbs }
 
@@ -22,17 +21,30 @@ pub inline fn add_replay<W: verbs.Caller<Text>, A: Copy + record of http.Input, 
 ) {
   from handler
 
-  router.with(replay_limits, group => {
-    group.read(route, (caller, ..inputs) => in_turn(tx => handler(caller, edit tx, ..inputs)))
+  add_read(edit router, route, (caller, ..inputs) => {
+    db.snapshot(tx => handler(caller, edit tx, ..inputs))
   })
 }
 
-fn in_turn<R>(replay: marks.Snapshot<Tx, R>) -> R {
+// The same for a handler that takes its own snapshot, since it has long work to do afterward.
+pub inline fn add_read<W: verbs.Caller<Text>, A: Copy + record of http.Input, R: http.Reply>(
+  edit router: http.Router<Text>,
+  route: verbs.Route<http.Reads, Text, W, A, R>,
+  handler: fn(W, ..A) -> R fails error.Error,
+) {
+  from handler
+
+  router.with(replay_limits, group => {
+    group.read(route, (caller, ..inputs) => in_turn(() => handler(caller, ..inputs)))
+  })
+}
+
+fn in_turn<R>(replay: fn() -> R fails error.Error) -> R {
   slots.run_when_free(
     "replays",
     () => replays_at_once,
     longest_wait,
     max_per_tenant: replays_per_account,
-    () => db.snapshot(replay),
+    replay,
   ) else fail error.unavailable("too many replays are waiting", code: "busy")
 }
