@@ -39,6 +39,15 @@ pub fn broken_aboard(edit tx: Tx, van_id: Int) -> List<Int> {
   )
 }
 
+// The lowest numbers among a station's broken bicycles, in order.
+pub fn lowest_broken_at(edit tx: Tx, station_id: Int, count: Size) -> List<Int> {
+  if count == 0 { return [] }
+  tx.all<Int>("""
+    select number from {access.bicycles()} where station_id = {station_id} and is_broken
+    order by number limit {count}
+    """)
+}
+
 data Condition is Json { is_broken: Bool }
 
 // A bicycle that no report has named yet can be marked too, so that it's known to be broken when

@@ -10,7 +10,7 @@ import server/test_db
 import ./database
 import ./main
 import ./scenes {
-  assign_route, count_turned_away, move_van, new_van, planner, report_rides, ride, stock_of,
+  assign_route, count_turned_away, mark, move_van, new_van, planner, report_rides, ride, stock_of,
 }
 
 with scenarios, Keys, keys.KeyChecks = scenes.server_keys()
@@ -234,5 +234,19 @@ test "a rest day that's left out is listed in the dock advice, and not for a wor
     expect ranking.json_at("{place}.days_left_out") == february([27])
     expect ranking.int_at("{place}.failures_now") == 0
     expect ranking.int_at("{place}.failures_saved") == 0
+  })
+}
+
+test "a day that's left out doesn't count toward what collecting saves" {
+  with_town(() => {
+    _ = move_van(planner(), van, quay, "2027-03-01T07:00", dropped_off: [11, 12, 13, 14, 15, 16])
+    for bicycle in 11..=16 { _ = mark(planner(), bicycle, true) }
+    _ = depart(seconds_of(day_b, 10_001))
+    found_empty(quay, "{day_a}T07:00", 2)
+
+    reply = planner().get("/vans/{van}/plan?depot=20&collect=3")
+    expect reply.int_at("depot.pick_up") == 2 and reply.json_at("stops.0.collect") == "[11,12,13]"
+    expect reply.int_at("stops.0.drop_off") == 2 and reply.int_at("stops.0.failures_saved") == 2
+    expect reply.json_at("stops.0.days_left_out") == february([24])
   })
 }

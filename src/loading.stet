@@ -1,11 +1,10 @@
-// Plans what a van picks up and drops off along its route.
+// Plans what a van picks up, drops off and collects along its route.
 //
 // A van can't always bring every station to its target, since it may run out of bicycles or of
 // space. Serving the stops as they come would spend the last bicycles where they matter little, so
 // this searches for the plan that leaves the fewest failures on the whole route. On the way it may
 // borrow a station's bicycles or docks, so long as the station doesn't miss them.
 import server/http
-import ./replay { Outlook }
 
 pub type Capacity = Int where 1 <= it <= 200
 
@@ -14,48 +13,72 @@ pub data Cargo { capacity: Capacity, working: Size, broken: Size }
   where working + broken <= capacity
 
 pub type Spare = Int where it >= 0
+pub type Quota = Int where 0 <= it <= 20
 
-// With `depot`, the van begins at the depot, which can spare that many working bicycles.
-pub data Options { depot: Spare? = none }
+// With `depot`, the van begins at the depot, which can spare that many working bicycles. It may
+// `collect` that many broken ones over all its stops.
+pub data Options { depot: Spare? = none, collect: Quota = 0 }
 pub Options is http.Query { null_is_none = false }
 
+// `failures[n]` has a station's failures at each level that fits once `n` of its broken bicycles
+// are gone. There's one for each number that may be collected there.
+pub data Stop { available: Size, failures: List<List<Int>> }
+  where failures.size > 0 and available < failures[0].size
+
 // `load` is all that's aboard as the van leaves the stop.
-pub data Step { pick_up: Size, drop_off: Size, load: Int }
+pub data Step { pick_up: Size, drop_off: Size, collect: Size, load: Int }
 
 // A van that isn't at the depot moves nothing there.
 pub data Night { depot: Step, steps: List<Step> }
 
 // ## What a plan means
-// Here a plan is the level that the van leaves at each stop. `aboard` is the working bicycles that
-// it sets out with, and `space` is the most of those that it can hold.
+// Here a plan is a choice for each stop. `aboard` is the working bicycles that the van sets out
+// with, and `space` is the most that it can hold beside the broken ones that it has then.
 
-// The level fits, and has no more failures than if the van had passed by.
-spec fn is_allowed(stop: Outlook, level: Int) -> Bool {
-  0 <= level <= stop.stock.available + stop.stock.free
-    and stop.failures[level] <= stop.failures[stop.stock.available]
+// How many broken bicycles the van collects at a stop, and how many working ones it leaves there.
+pub data Choice { collect: Int, level: Int }
+
+spec fn fits(stop: Stop, choice: Choice) -> Bool {
+  0 <= choice.collect < stop.failures.size
+    and 0 <= choice.level < stop.failures[choice.collect].size
 }
 
-spec fn is_possible(stops: [Outlook], levels: [Int], aboard: Int, space: Int) -> Bool {
-  claim if result { levels.size == stops.size }
-
-  if stops.size == 0 or levels.size == 0 { return stops.size == levels.size }
-  after = aboard + stops[0].stock.available - levels[0]
-  is_allowed(stops[0], levels[0])
-    and 0 <= after <= space
-    and is_possible(stops[1..], levels[1..], after, space)
+spec fn failures_at(stop: Stop, choice: Choice) -> Int {
+  if fits(stop, choice) { stop.failures[choice.collect][choice.level] } else { 0 }
 }
 
-spec fn failures_of(stops: [Outlook], levels: [Int]) -> Int {
-  if stops.size == 0 or levels.size == 0 { return 0 }
-  (stops[0].failures.get(levels[0]) else 0) + failures_of(stops[1..], levels[1..])
+// It leaves no more failures than if the van had passed by.
+spec fn is_allowed(stop: Stop, choice: Choice) -> Bool {
+  fits(stop, choice) and failures_at(stop, choice) <= stop.failures[0][stop.available]
 }
 
-spec fn moving_of(stops: [Outlook], levels: [Int]) -> Int {
-  if stops.size == 0 or levels.size == 0 { return 0 }
-  (levels[0] - stops[0].stock.available).abs() + moving_of(stops[1..], levels[1..])
+spec fn is_possible(stops: [Stop], choices: [Choice], aboard: Int, space: Int, quota: Int) -> Bool {
+  claim if result { choices.size == stops.size }
+
+  if stops.size == 0 or choices.size == 0 { return stops.size == choices.size }
+  (after, collect) = (aboard + stops[0].available - choices[0].level, choices[0].collect)
+  is_allowed(stops[0], choices[0])
+    and collect <= quota
+    and 0 <= after <= space - collect
+    and is_possible(stops[1..], choices[1..], after, space - collect, quota - collect)
 }
 
-pub spec fn broken_kept(cargo: Cargo, options: Options) -> Int {
+spec fn failures_of(stops: [Stop], choices: [Choice]) -> Int {
+  if stops.size == 0 or choices.size == 0 { return 0 }
+  failures_at(stops[0], choices[0]) + failures_of(stops[1..], choices[1..])
+}
+
+spec fn collected_by(choices: [Choice]) -> Int {
+  if choices.size == 0 { return 0 }
+  choices[0].collect + collected_by(choices[1..])
+}
+
+spec fn moving_of(stops: [Stop], choices: [Choice]) -> Int {
+  if stops.size == 0 or choices.size == 0 { return 0 }
+  (choices[0].level - stops[0].available).abs() + moving_of(stops[1..], choices[1..])
+}
+
+spec fn broken_kept(cargo: Cargo, options: Options) -> Int {
   if options.depot is none { cargo.broken } else { 0 }
 }
 
@@ -67,113 +90,136 @@ spec fn can_set_out(cargo: Cargo, options: Options, aboard: Int) -> Bool {
 spec fn can_be_driven(
   cargo: Cargo,
   options: Options,
-  stops: [Outlook],
+  stops: [Stop],
   aboard: Int,
-  levels: [Int],
+  choices: [Choice],
 ) -> Bool {
+  space = cargo.capacity - broken_kept(cargo, options)
   can_set_out(cargo, options, aboard)
-    and is_possible(stops, levels, aboard, cargo.capacity - broken_kept(cargo, options))
+    and is_possible(stops, choices, aboard, space, options.collect)
 }
 
-// Plans are compared by their failures, then their moving, and then their pickup at the depot.
-spec fn rank(cargo: Cargo, stops: [Outlook], aboard: Int, levels: [Int]) -> (Int, Int, Int) {
+// The fewest failures come first, then the most collected, then the least moving, and then the
+// smallest pickup at the depot.
+spec fn rank(cargo: Cargo, stops: [Stop], aboard: Int, choices: [Choice]) -> (Int, Int, Int, Int) {
   taken = aboard - cargo.working
-  (failures_of(stops, levels), taken.abs() + moving_of(stops, levels), max(taken, 0))
+  moving = taken.abs() + moving_of(stops, choices)
+  (failures_of(stops, choices), -collected_by(choices), moving, max(taken, 0))
 }
 
 // It can be driven, and no other that can be ranks before it.
 pub spec fn is_best_plan(
   cargo: Cargo,
   options: Options,
-  stops: [Outlook],
+  stops: [Stop],
   aboard: Int,
-  levels: [Int],
+  choices: [Choice],
 ) -> Bool {
-  can_be_driven(cargo, options, stops, aboard, levels)
-    and every other_aboard: Int, other: List<Int> {
+  can_be_driven(cargo, options, stops, aboard, choices)
+    and every other_aboard: Int, other: List<Choice> {
       if can_be_driven(cargo, options, stops, other_aboard, other) {
-        rank(cargo, stops, aboard, levels) <= rank(cargo, stops, other_aboard, other)
+        rank(cargo, stops, aboard, choices) <= rank(cargo, stops, other_aboard, other)
       }
     }
 }
 
 // ## The search
 
-data Cost { failures: Int, moving: Int }
-data Plan { levels: List<Int>, cost: Cost }
+data Cost { failures: Int, collected: Int, moving: Int }
+data Plan { choices: List<Choice>, cost: Cost }
 
-spec fn is_at_most(cost: Cost, failures: Int, moving: Int) -> Bool {
-  cost.failures < failures or (cost.failures == failures and cost.moving <= moving)
+spec fn is_at_most(cost: Cost, failures: Int, collected: Int, moving: Int) -> Bool {
+  (cost.failures, -cost.collected, cost.moving) <= (failures, -collected, moving)
 }
 
-spec fn is_best(plan: Plan, stops: [Outlook], aboard: Int, space: Int) -> Bool {
-  is_possible(stops, plan.levels, aboard, space)
-    and plan.cost.failures == failures_of(stops, plan.levels)
-    and plan.cost.moving == moving_of(stops, plan.levels)
-    and every other: List<Int> {
-      if is_possible(stops, other, aboard, space) {
-        is_at_most(plan.cost, failures_of(stops, other), moving_of(stops, other))
+spec fn is_best(plan: Plan, stops: [Stop], aboard: Int, space: Int, quota: Int) -> Bool {
+  is_possible(stops, plan.choices, aboard, space, quota)
+    and plan.cost.failures == failures_of(stops, plan.choices)
+    and plan.cost.collected == collected_by(plan.choices)
+    and plan.cost.moving == moving_of(stops, plan.choices)
+    and every other: List<Choice> {
+      if is_possible(stops, other, aboard, space, quota) {
+        is_at_most(
+          plan.cost,
+          failures_of(stops, other),
+          collected_by(other),
+          moving_of(stops, other),
+        )
       }
     }
 }
 
-// The best plan for each number of bicycles that the van might arrive with.
-fn best_plans(stops: [Outlook], space: Size) -> List<Plan> {
+// `plans[n][aboard]` is the best plan for a van that has collected `n` broken bicycles so far, and
+// arrives with `aboard` working ones.
+spec fn are_best(plans: [List<Plan>], stops: [Stop], space: Int, quota: Int) -> Bool {
+  plans.size == min(space, quota) + 1 and every n in 0..plans.size {
+    plans[n].size == space - n + 1 and every aboard in 0..=space - n {
+      is_best(plans[n][aboard], stops, aboard, space - n, quota - n)
+    }
+  }
+}
+
+fn best_plans(stops: [Stop], space: Size, quota: Size) -> List<List<Plan>> {
   claim terminates
-  claim result.size == space + 1
-  claim every aboard in 0..=space { is_best(result[aboard], stops, aboard, space) }
+  claim are_best(result, stops, space, quota)
 
   if stops.is_empty() {
-    return List.filled(space + 1, Plan { levels: [], cost: Cost { failures: 0, moving: 0 } })
+    done = Plan { choices: [], cost: Cost { failures: 0, collected: 0, moving: 0 } }
+    return List.filled_by(min(space, quota) + 1, n => List.filled(space - n + 1, done))
   }
 
   // allow(deep-input): it goes one level deeper for each stop, and a route has at most 200.
-  later = best_plans(stops[1..], space)
-  List.filled_by(space + 1, aboard => best_plan(stops, aboard, space, later))
+  later = best_plans(stops[1..], space, quota)
+  List.filled_by(later.size, n => {
+    List.filled_by(
+      space - n + 1,
+      aboard => best_plan(stops, aboard, space - n, quota - n, later[n..]),
+    )
+  })
 }
 
-// Tries each level at the first stop, followed by the best plan for the rest.
-fn best_plan(stops: [Outlook], aboard: Size, space: Size, later: [Plan]) -> Plan {
-  require stops.size > 0 and aboard <= space and later.size == space + 1
-  proved require every after in 0..=space { is_best(later[after], stops[1..], after, space) }
-  claim is_best(result, stops, aboard, space)
+// Tries each choice at the first stop, followed by the best plan for the rest.
+fn best_plan(stops: [Stop], aboard: Size, space: Size, quota: Size, later: [List<Plan>]) -> Plan {
+  require stops.size > 0 and aboard <= space
+  proved require are_best(later, stops[1..], space, quota)
+  claim is_best(result, stops, aboard, space, quota)
 
   stop = stops[0]
-  now = stop.stock.available
-  lowest = max(0, now - (space - aboard))
-  highest = min(stop.stock.room(), now + aboard)
+  now = stop.available
+  if_passed = stop.failures[0][now]
 
-  var best: Int = now, best_cost = cost_with(stop, now, aboard, later)
-  for level in lowest..highest + 1 {
-    invariant every tried in lowest..level {
-      rest = later[aboard + now - tried].cost
-      not is_allowed(stop, tried)
-        or is_at_most(
-          best_cost,
-          stop.failures[tried] + rest.failures,
-          (tried - now).abs() + rest.moving,
-        )
-    }
-
-    if stop.failures[level] > stop.failures[now] { continue }
-    cost = cost_with(stop, level, aboard, later)
-    if is_cheaper(cost, best_cost) {
-      best = level
-      best_cost = cost
+  var best = Choice { collect: 0, level: now }
+  var best_cost = later[0][aboard].cost.with_stop(if_passed, 0, 0)
+  for collect in 0..min(stop.failures.size, later.size) {
+    failures = stop.failures[collect]
+    rest = later[collect]
+    lowest = max(0, now + aboard - (space - collect))
+    highest = min(failures.size - 1, now + aboard)
+    for level in lowest..highest + 1 {
+      if failures[level] > if_passed { continue }
+      cost =
+        rest[aboard + now - level].cost.with_stop(failures[level], collect, (level - now).abs())
+      if is_cheaper(cost, best_cost) {
+        best = Choice { collect, level }
+        best_cost = cost
+      }
     }
   }
 
-  Plan { levels: [best] + later[aboard + now - best].levels, cost: best_cost }
+  Plan { choices: [best] + later[best.collect][aboard + now - best.level].choices, cost: best_cost }
 }
 
-// The cost of the whole route, if its first stop is left at `level`.
-fn cost_with(stop: Outlook, level: Int, aboard: Int, later: [Plan]) -> Cost {
-  taken = stop.stock.available - level
-  rest = later[aboard + taken].cost
-  Cost { failures: stop.failures[level] + rest.failures, moving: taken.abs() + rest.moving }
+fn Cost.with_stop(self, failures: Int, collected: Int, moving: Int) -> Cost {
+  Cost {
+    failures: @failures + failures,
+    collected: @collected + collected,
+    moving: @moving + moving,
+  }
 }
 
-fn is_cheaper(a: Cost, b: Cost) -> Bool { (a.failures, a.moving) < (b.failures, b.moving) }
+fn is_cheaper(a: Cost, b: Cost) -> Bool {
+  (a.failures, -a.collected, a.moving) < (b.failures, -b.collected, b.moving)
+}
 
 // How many working bicycles to leave the depot with, given the best plan for each number.
 fn best_start(working: Size, spare: Spare, plans: [Plan]) -> Size {
@@ -188,25 +234,26 @@ fn best_start(working: Size, spare: Spare, plans: [Plan]) -> Size {
   best
 }
 
-fn cost_from(working: Size, aboard: Size, plans: [Plan]) -> (Int, Int, Int) {
+fn cost_from(working: Size, aboard: Size, plans: [Plan]) -> (Int, Int, Int, Int) {
   (cost, taken) = (plans[aboard].cost, aboard - working)
-  (cost.failures, cost.moving + taken.abs(), max(taken, 0))
+  (cost.failures, -cost.collected, cost.moving + taken.abs(), max(taken, 0))
 }
 
 // ## The driver's steps
 
-fn step_taking(taken: Int, load: Int) -> Step {
-  Step { pick_up: max(taken, 0), drop_off: max(-taken, 0), load }
+fn step_taking(taken: Int, collect: Size, load: Int) -> Step {
+  Step { pick_up: max(taken, 0), drop_off: max(-taken, 0), collect, load }
 }
 
-pub spec fn levels_left(stops: [Outlook], steps: [Step]) -> [Int] {
-  require steps.size == stops.size
-
-  range_list(0, stops.size)
-    .map(i => stops[i].stock.available - steps[i].pick_up + steps[i].drop_off)
+// Whether these are the choices that the steps carry out.
+pub spec fn are_made_by(choices: [Choice], stops: [Stop], steps: [Step]) -> Bool {
+  choices.size == stops.size and steps.size == stops.size and every i, choice in choices {
+    choice.collect == steps[i].collect
+      and choice.level == stops[i].available - steps[i].pick_up + steps[i].drop_off
+  }
 }
 
-pub fn plan(cargo: Cargo, options: Options, stops: [Outlook]) -> Night {
+pub fn plan(cargo: Cargo, options: Options, stops: [Stop]) -> Night {
   claim result.steps.size == stops.size
 
   // At the depot, the broken bicycles come off, and it gives no more than it can spare.
@@ -220,58 +267,48 @@ pub fn plan(cargo: Cargo, options: Options, stops: [Outlook]) -> Night {
   // falls below the broken bicycles, so none of those is dropped off.
   claim every i, step in result.steps {
     arriving = if i == 0 { result.depot.load } else { result.steps[i - 1].load }
-    step.load == arriving + step.pick_up - step.drop_off
+    step.load == arriving + step.pick_up - step.drop_off + step.collect
   }
 
-  claim every step in result.steps { 0 <= kept <= step.load <= cargo.capacity }
-
-  // The driver finds the bicycles and the docks that the plan needs.
   claim every i, step in result.steps {
-    step.pick_up <= stops[i].stock.available and step.drop_off <= stops[i].stock.free
+    0 <= kept + result.steps[..i + 1].sum(each => each.collect) <= step.load <= cargo.capacity
   }
 
+  claim result.steps.sum(step => step.collect) <= options.collect
   claim every step in result.steps { step.pick_up == 0 or step.drop_off == 0 }
 
-  // No station is worse off for the visit.
+  // The driver finds the bicycles and the docks that the plan needs, and no station is worse off.
   claim every i, step in result.steps {
-    (failures, now) = (stops[i].failures, stops[i].stock.available)
-    failures[now - step.pick_up + step.drop_off] <= failures[now]
+    (failures, now) = (stops[i].failures, stops[i].available)
+    level = now - step.pick_up + step.drop_off
+    step.collect < failures.size
+      and 0 <= level < failures[step.collect].size
+      and failures[step.collect][level] <= failures[0][now]
   }
 
-  // No other plan that harms no station leaves fewer failures.
-  claim is_best_plan(cargo, options, stops, setting_out, levels_left(stops, result.steps))
-
-  // The moving that plans are ranked by is what the driver lifts.
-  claim result.steps.sum(step => step.pick_up + step.drop_off)
-    == moving_of(stops, levels_left(stops, result.steps))
+  // No other plan that the rules allow is better.
+  claim any made: List<Choice> {
+    are_made_by(made, stops, result.steps)
+      and is_best_plan(cargo, options, stops, setting_out, made)
+  }
 
   broken = if options.depot is none { cargo.broken } else { 0 }
   space = cargo.capacity - broken
-  plans = best_plans(stops, space)
+  plans = best_plans(stops, space, options.collect)[0]
   aboard = if options.depot is some(spare) {
     best_start(cargo.working, spare, plans)
   } else {
     cargo.working
   }
 
-  levels = plans[aboard].levels
-
+  choices = plans[aboard].choices
   var steps = List<Step>(), load = aboard + broken
-  depot = step_taking(aboard - cargo.working, load)
+  depot = step_taking(aboard - cargo.working, 0, load)
   for i, stop in stops {
-    invariant is_possible(stops[i..], levels[i..], load - broken, space)
-    invariant load == if i == 0 { depot.load } else { steps[i - 1].load }
-    invariant steps.sum(step => step.pick_up + step.drop_off) + moving_of(stops[i..], levels[i..])
-      == moving_of(stops, levels)
-    invariant every j, step in steps {
-      levels[j] == stops[j].stock.available - step.pick_up + step.drop_off
-    }
-
-    taken = stop.stock.available - levels[i]
-    load += taken
-    steps.push(step_taking(taken, load))
+    taken = stop.available - choices[i].level
+    load += taken + choices[i].collect
+    steps.push(step_taking(taken, choices[i].collect, load))
   }
 
-  prove levels_left(stops, steps) == levels
   Night { depot, steps }
 }

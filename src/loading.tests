@@ -1,10 +1,10 @@
 import ./demand { Day, People, Visit, Wanted }
-import ./stock
+import ./replay
 
 // A station of ten docks, where the same crowd comes on each of some days.
-fn station(available: Size, wanted: Wanted, people: People, days: Size = 1) -> Outlook {
+fn station(available: Size, wanted: Wanted, people: People, days: Size = 1) -> Stop {
   day: Day = [Visit { wanted, people }]
-  replay.outlook(stock.fill(10, available, 0), List.filled(days, day))
+  Stop { available, failures: [replay.failures_by_level(10, List.filled(days, day))] }
 }
 
 // Each stop's pickup, drop-off and load.
@@ -12,7 +12,7 @@ fn quantities(
   capacity: Capacity,
   working: Size,
   broken: Size,
-  stops: [Outlook],
+  stops: [Stop],
 ) -> List<(Int, Int, Int)> {
   plan(Cargo { capacity, working, broken }, Options {}, stops).steps
     .map(step => (Int(step.pick_up), Int(step.drop_off), step.load))
@@ -45,19 +45,38 @@ test "scarce bicycles and scarce space are kept for the stop where they save the
 expect quantities(5, 1, 1, []) == []
 
 type Small = Int where 0 <= it <= 4
-data Drawn { available: Small, free: Small, days: List<List<(Wanted, Small)>> }
+type Few = Int where 0 <= it <= 2
+data Drawn { available: Small, free: Small, broken: Few, days: List<List<(Wanted, Small)>> }
 type Route = List<Drawn> where it.size <= 4
 
-// Tries every way to drive the route, and returns the least failures and then the least moving.
-fn try_everything(stops: [Outlook], aboard: Int, space: Int) -> (Int, Int) {
-  stop = stops.first() else return (0, 0)
-  var outcomes = List<(Int, Int)>()
-  for level, left in stop.failures {
-    if left > stop.failures[stop.stock.available] { continue }
-    taken = stop.stock.available - level
-    if not (0 <= aboard + taken <= space) { continue }
-    (failures, moving) = try_everything(stops[1..], aboard + taken, space)
-    outcomes.push((failures + left, moving + taken.abs()))
+fn Drawn.stop(self) -> Stop {
+  days: List<Day> = @days.map(day => day.map(((wanted, people)) => Visit { wanted, people }))
+  failures =
+    List.filled_by(@broken + 1, n => replay.failures_by_level(@available + @free + n, days))
+  Stop { available: @available, failures }
+}
+
+// Tries every way to drive the route. Returns the fewest failures, then the least of the quota
+// that's unused, and then the least moving.
+fn try_everything(
+  stops: [Stop],
+  working: Int,
+  load: Int,
+  capacity: Int,
+  quota: Int,
+) -> (Int, Int, Int) {
+  stop = stops.first() else return (0, quota, 0)
+  var outcomes = List<(Int, Int, Int)>()
+  for collect, by_level in stop.failures {
+    for level, left in by_level {
+      taken = stop.available - level
+      leaving = load + taken + collect
+      if left > stop.failures[0][stop.available] { continue }
+      if collect > quota or working + taken < 0 or leaving > capacity { continue }
+      (failures, unused, moving) =
+        try_everything(stops[1..], working + taken, leaving, capacity, quota - collect)
+      outcomes.push((failures + left, unused, moving + taken.abs()))
+    }
   }
 
   outcomes.sorted()[0]
@@ -69,39 +88,31 @@ test "the plan is as good as trying everything" (
   broken: Small,
   spare: Small,
   depot: Small?,
+  collect: Small,
 ) {
-  stops = route.map(
-    drawn => replay.outlook(
-      stock.fill(drawn.available + drawn.free, drawn.available, 0),
-      drawn.days.map(day => day.map(((wanted, people)) => Visit { wanted, people })),
-    )
-  )
+  stops = route.map(drawn => drawn.stop())
   capacity = max(working + broken + spare, 1)
+  options = Options { depot: depot.map(n => Spare(n)), collect }
+  night = plan(Cargo { capacity, working, broken }, options, stops)
 
-  night =
-    plan(Cargo { capacity, working, broken }, Options { depot: depot.map(n => Spare(n)) }, stops)
-
-  var failures = 0, moving = night.depot.pick_up + night.depot.drop_off
+  var failures = 0, unused: Int = collect, moving = night.depot.pick_up + night.depot.drop_off
   for i, step in night.steps {
-    (stop, now) = (stops[i], stops[i].stock.available)
-    left = stop.failures[now - step.pick_up + step.drop_off]
-    expect left <= stop.failures[now]  // No station is worse off for the van's visit.
+    (stop, now) = (stops[i], stops[i].available)
+    left = stop.failures[step.collect][now - step.pick_up + step.drop_off]
+    expect left <= stop.failures[0][now]  // No station is worse off for the van's visit.
     failures += left
+    unused -= step.collect
     moving += step.pick_up + step.drop_off
   }
 
-  space = if depot is none { capacity - broken } else { capacity }
-  (fewest, most) = if depot is some(n) {
-    (0, min(working + n, capacity))
-  } else {
-    (Int(working), Int(working))
+  kept = if depot is none { broken } else { 0 }
+  (least, most) = if depot is some(n) { (-working, min(n, capacity - working)) } else { (0, 0) }
+  var outcomes = List<(Int, Int, Int, Int)>()
+  for taken in least..=most {
+    aboard = working + taken
+    (left, not_collected, moved) = try_everything(stops, aboard, aboard + kept, capacity, collect)
+    outcomes.push((left, not_collected, moved + taken.abs(), max(taken, 0)))
   }
 
-  var outcomes = List<(Int, Int, Int)>()
-  for aboard in fewest..=most {
-    (left, moved) = try_everything(stops, aboard, space)
-    outcomes.push((left, moved + (aboard - working).abs(), max(aboard - working, 0)))
-  }
-
-  expect (failures, moving, Int(night.depot.pick_up)) == outcomes.sorted()[0]
+  expect (failures, unused, moving, Int(night.depot.pick_up)) == outcomes.sorted()[0]
 }

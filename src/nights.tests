@@ -4,7 +4,8 @@ import json
 import keys
 import server/scenarios { Reply }
 import ./scenes {
-  assign_route, count_turned_away, mark, move_van, new_station, new_van, planner, with_server,
+  assign_route, count_turned_away, mark, move_van, new_station, new_van, planner, stock_of,
+  with_server,
 }
 
 with scenarios, Keys, keys.KeyChecks = scenes.server_keys()
@@ -53,7 +54,14 @@ fn found_full(station_id: Int, people: Int) {
 
 fn plan(query: Str = "") -> Reply { planner().get("/vans/{van}/plan{query}") }
 
-data Stop { pick_up: Int = 0, drop_off: Int = 0, load: Int = 0, failures_saved: Int = 0 }
+data Stop {
+  pick_up: Int = 0,
+  drop_off: Int = 0,
+  collect: List<Int> = [],
+  load: Int = 0,
+  failures_saved: Int = 0,
+}
+
 Stop is json.Json
 
 fn stops(query: Str = "") -> List<Stop> { json.decode<List<Stop>>(plan(query).json_at("stops")) }
@@ -107,6 +115,74 @@ test "a station lends its docks, so that a full van has space for the next" {
   })
 }
 
+// ## Broken bicycles
+
+fn failures_if_left(station_id: Int) -> Int {
+  planner().get("/stations/{station_id}/target").int_at("station.failures_if_left")
+}
+
+test "a full van swaps working bicycles for broken ones, and saves what it said it would" {
+  with_town(capacity: 2, quay_docks: 2, () => {
+    put_aboard([1, 2])
+    put_at(quay, [7, 5])
+    mark_broken([7, 5])
+    found_empty(quay, 2)
+
+    expect plan("?collect=2").int_at("stops.0.target") == 0
+    expect stops("?collect=2")
+      == [Stop { collect: [5, 7], drop_off: 2, load: 2, failures_saved: 2 }, Stop { load: 2 }]
+    expect stops("?collect=1")
+      == [Stop { collect: [5], drop_off: 1, load: 2, failures_saved: 1 }, Stop { load: 2 }]
+    expect stops() == [Stop { load: 2 }, Stop { load: 2 }]
+    expect stock_of(quay) == (0, 2, 0) and failures_if_left(quay) == 2
+
+    _ = move_van(planner(), van, quay, "2027-03-01T08:00", picked_up: [5, 7], dropped_off: [1, 2])
+    expect stock_of(quay) == (2, 0, 0) and failures_if_left(quay) == 0
+  })
+}
+
+test "broken bicycles are collected with the space that riders don't need" {
+  with_town(capacity: 3, () => {
+    put_at(quay, [11, 12])
+    mark_broken([11, 12])
+    put_at(hill, numbered(1, 10))
+    found_full(hill, 2)
+
+    expect stops("?collect=5")
+      == [Stop { collect: [11], load: 1 }, Stop { pick_up: 2, load: 3, failures_saved: 2 }]
+
+    _ = planner().patch("/vans/{van}", `{"capacity":10}`)
+    expect stops("?collect=5")
+      == [Stop { collect: [11, 12], load: 2 }, Stop { pick_up: 2, load: 4, failures_saved: 2 }]
+  })
+}
+
+test "nothing is collected where there's excess, and those aboard don't count toward the limit" {
+  with_town(quay_docks: 2, () => {
+    put_at(quay, [5, 7, 1])
+    put_at(hill, [8, 9])
+    put_aboard([31])
+    mark_broken([5, 7, 8, 9, 31])
+    expect planner().get("/stations/{quay}").int_at("excess") == 1
+
+    expect stops("?collect=1") == [Stop { load: 1 }, Stop { collect: [8], load: 2 }]
+    expect depot("?collect=20&depot=5") == Depot { unload: [31] }
+    expect stops("?collect=20&depot=5") == [Stop {}, Stop { collect: [8, 9], load: 2 }]
+  })
+}
+
+test "a collected bicycle's dock is free for riders, on the days like the one that's asked for" {
+  with_town(quay_docks: 2, () => {
+    put_at(quay, [5, 7])
+    mark_broken([5, 7])
+    found_full(quay, 1)
+
+    expect stops("?collect=1")[0] == Stop { collect: [5], load: 1, failures_saved: 1 }
+    expect stops("?collect=1&date=2027-03-06")[0] == Stop { collect: [5], load: 1 }
+    expect stops("?collect=1&from={hill}") == [Stop {}]
+  })
+}
+
 // ## The depot
 
 test "the depot takes the broken bicycles, and gives what it can spare" {
@@ -143,12 +219,15 @@ test "a van with no stops only unloads its own broken bicycles" {
   })
 }
 
+// ## Refusals
+
 test "an option that's out of range or isn't a whole number is refused" {
   with_town(() => {
-    for option in ["depot=-1", "depot=1.5", "depot=many", "depot="] {
-      expect plan("?{option}").status() == 400
+    for value in ["-1", "1.5", "many", ""] {
+      expect plan("?depot={value}").status() == 400 and plan("?collect={value}").status() == 400
     }
 
+    expect plan("?collect=21").status() == 400
     expect plan("?date=&from=").body == plan().body
   })
 }

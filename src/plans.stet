@@ -6,9 +6,10 @@ import time { Date }
 import server/db { Tx }
 import server/http { SignedIn }
 import ./bicycles
+import ./demand { Day }
 import ./history { Morning, MorningView }
-import ./loading { Cargo, Options }
-import ./replay { Outlook }
+import ./loading { Cargo, Choice, Options, Quota, Stop }
+import ./replay
 import ./stations { Station }
 import ./turns
 import ./van_routes
@@ -30,6 +31,7 @@ data StopView {
   target: Int,
   pick_up: Int,
   drop_off: Int,
+  collect: List<Int>,
   load: Int,
   failures_saved: Int,
   days_left_out: List<Date>,
@@ -82,8 +84,21 @@ fn rest_of_route(route: [Int], from: Int?) -> [Int] {
 spec fn level_left(stop: StopView) -> Int { stop.available - stop.pick_up + stop.drop_off }
 
 // A station that the van has yet to visit, with its replay.
-type Ahead { station: Station, outlook: Outlook, left_out: List<Date> }
-  claim @outlook.stock == @station.stock()
+type Ahead {
+  station: Station,
+  target: Int,
+  stop: Stop,
+  collectable: List<Int>,
+  left_out: List<Date>,
+}
+  claim @stop.available == @station.available()
+  claim @stop.failures.size <= may_collect(@station) + 1
+  claim every n, failures in @stop.failures { failures.size == @station.unblocked_docks() + n + 1 }
+
+// Nothing is collected at a station with excess, since its record is in doubt.
+spec fn may_collect(station: Station) -> Int {
+  if station.working + station.broken > station.docks { 0 } else { station.broken }
+}
 
 // All that a plan needs from the database.
 data Records { morning: Morning, cargo: Cargo, unload: List<Int>, ahead: List<Ahead> }
@@ -99,7 +114,7 @@ fn plan_view(records: Records, options: Options) -> PlanView {
     stop.station_id == ahead[i].station.id
       and stop.name == ahead[i].station.name
       and stop.available == ahead[i].station.available()
-      and stop.target == ahead[i].outlook.target
+      and stop.target == ahead[i].target
       and stop.days_left_out == ahead[i].left_out
   }
 
@@ -120,38 +135,55 @@ fn plan_view(records: Records, options: Options) -> PlanView {
   spec kept = if result.depot is none { cargo.broken } else { 0 }
   claim every i, stop in result.stops {
     arriving = if i == 0 { first_load } else { result.stops[i - 1].load }
-    stop.load == arriving + stop.pick_up - stop.drop_off
+    stop.load == arriving + stop.pick_up - stop.drop_off + stop.collect.size
   }
 
-  claim every stop in result.stops { 0 <= kept <= stop.load <= cargo.capacity }
+  claim every i, stop in result.stops {
+    0 <= kept + result.stops[..i + 1].sum(each => each.collect.size) <= stop.load <= cargo.capacity
+  }
+
+  // It collects the first of a station's broken bicycles, and no more in all than was asked for.
+  claim result.stops.sum(stop => stop.collect.size) <= options.collect
+  claim every i, stop in result.stops {
+    stop.collect.is_prefix_of(ahead[i].collectable)
+      and stop.collect.size <= may_collect(ahead[i].station)
+  }
 
   // The driver finds a working bicycle for each pickup, and an empty dock for each drop-off.
   claim every i, stop in result.stops {
     station = ahead[i].station
     0 <= stop.pick_up <= station.available()
-      and 0 <= stop.drop_off <= max(station.docks - station.working - station.broken, 0)
+      and 0
+        <= stop.drop_off
+        <= max(station.docks - station.working - station.broken + stop.collect.size, 0)
       and (stop.pick_up == 0 or stop.drop_off == 0)
   }
 
   // No station is worse off, and no other plan does better.
   claim every i, stop in result.stops {
-    failures = ahead[i].outlook.failures
-    stop.failures_saved == failures[stop.available] - failures[level_left(stop)]
+    failures = ahead[i].stop.failures
+    stop.failures_saved
+        == failures[0][stop.available] - failures[stop.collect.size][level_left(stop)]
       and stop.failures_saved >= 0
   }
 
-  claim loading.is_best_plan(
-    cargo,
-    options,
-    ahead.map(each => each.outlook),
-    first_load - kept,
-    result.stops.map(stop => level_left(stop)),
-  )
+  claim any made: List<Choice> {
+    made.size == ahead.size
+      and (every i, stop in result.stops {
+        made[i].collect == stop.collect.size and made[i].level == level_left(stop)
+      })
+      and loading.is_best_plan(
+        cargo,
+        options,
+        ahead.map(each => each.stop),
+        first_load - kept,
+        made,
+      )
+  }
 
-  outlooks = records.ahead.map(each => each.outlook)
-  loading.Night { depot, steps } = loading.plan(records.cargo, options, outlooks)
+  route = records.ahead.map(each => each.stop)
+  loading.Night { depot, steps } = loading.plan(records.cargo, options, route)
   stops = List.filled_by(steps.size, i => stop_view(records.ahead[i], steps[i]))
-  prove stops.map(stop => level_left(stop)) == loading.levels_left(outlooks, steps)
   PlanView {
     morning: records.morning.view(),
     capacity: records.cargo.capacity,
@@ -166,30 +198,59 @@ fn depot_view(unload: [Int], step: loading.Step) -> DepotView {
 }
 
 fn stop_view(ahead: Ahead, step: loading.Step) -> StopView {
-  Ahead { station, outlook, left_out } = ahead
-  available = outlook.stock.available
+  Stop { available, failures } = ahead.stop
   left = available - step.pick_up + step.drop_off
   StopView {
-    station_id: station.id,
-    name: station.name,
+    station_id: ahead.station.id,
+    name: ahead.station.name,
     available,
-    target: outlook.target,
+    target: ahead.target,
     pick_up: step.pick_up,
     drop_off: step.drop_off,
+    collect: ahead.collectable[..step.collect],
     load: step.load,
-    failures_saved: outlook.failures[available] - outlook.failures[left],
-    days_left_out: left_out,
+    failures_saved: failures[0][available] - failures[step.collect][left],
+    days_left_out: ahead.left_out,
   }
 }
 
-// The outlook is a replay of the visits that were read for this station, on the comparable days,
-// and `left_out` lists the days that were left out of those.
-spec fn is_replayed_for(ahead: Ahead, morning: Morning) -> Bool {
+// The target is that of the station as it is. Its days are replayed with each number of broken
+// bicycles that may be collected, whose docks are then free.
+spec fn is_replay_of(ahead: Ahead, days: [Day], quota: Int) -> Bool {
+  room = ahead.station.unblocked_docks()
+  replay.is_target(ahead.target, days, room, ahead.station.available())
+    and ahead.stop.failures.size == min(may_collect(ahead.station), quota) + 1
+    and every n, by_level in ahead.stop.failures {
+      every level, failures in by_level { failures == replay.failures_over(days, room + n, level) }
+    }
+}
+
+// It's that for the visits that were read for this station, on the comparable days, and it lists
+// the days that were left out of those.
+spec fn is_replayed_for(ahead: Ahead, morning: Morning, quota: Int) -> Bool {
   any history.visits(_, station_id, days) returned past {
     station_id == ahead.station.id
       and days == morning.comparable
-      and ahead.outlook == replay.outlook(ahead.station.stock(), past.days)
+      and is_replay_of(ahead, past.days, quota)
       and ahead.left_out == past.left_out
+  }
+}
+
+fn look_ahead(edit tx: Tx, station: Station, morning: Morning, quota: Quota) -> Ahead {
+  claim if succeeds {
+    result.station == station and is_replayed_for(result, morning, quota)
+  }
+
+  (stock, past) = (station.stock(), history.visits(edit tx, station.id, morning.comparable))
+  has_excess = station.working + station.broken > station.docks
+  most = if has_excess { 0 } else { min(station.broken, quota) }
+  failures = List.filled_by(most + 1, n => replay.failures_by_level(stock.room() + n, past.days))
+  Ahead {
+    station,
+    target: replay.outlook(stock, past.days).target,
+    stop: Stop { available: stock.available, failures },
+    collectable: bicycles.lowest_broken_at(edit tx, station.id, most),
+    left_out: past.left_out,
   }
 }
 
@@ -216,7 +277,8 @@ fn read_records(edit tx: Tx, id: Int, wanted: Wanted, options: Options) -> Recor
 
   claim if succeeds {
     any history.morning(_, date) returned morning {
-      date == wanted.date and every each in result.ahead { is_replayed_for(each, morning) }
+      date == wanted.date
+        and every each in result.ahead { is_replayed_for(each, morning, options.collect) }
     }
   }
 
@@ -232,9 +294,7 @@ fn read_records(edit tx: Tx, id: Int, wanted: Wanted, options: Options) -> Recor
     }
 
     station = stations.find(edit tx, station_id)
-    past = history.visits(edit tx, station.id, morning.comparable)
-    outlook = replay.outlook(station.stock(), past.days)
-    ahead.push(Ahead { station, outlook, left_out: past.left_out })
+    ahead.push(look_ahead(edit tx, station, morning, options.collect))
   }
 
   unload: List<Int> = if options.depot is none { [] } else { bicycles.broken_aboard(edit tx, id) }
