@@ -135,6 +135,12 @@ class City:
         room = max(self.docks[station] + extra_docks - len(here & self.broken), 0)
         return min(len(here - self.broken), room), room
 
+    def has_excess(self, station):
+        return len(self.docked(station)) > self.docks[station]
+
+    def collectable(self, station):
+        return [] if self.has_excess(station) else sorted(self.docked(station) & self.broken)
+
     def entries(self, station, date):
         return len(self.rides[station, date]) + len(self.counts[station, date])
 
@@ -265,49 +271,94 @@ def check_targets(city):
     return targets
 
 
-def least_cost(stops, aboard, space):
-    """The fewest failures on a route, and then the least moving.
+def least_cost(stops, working, space, spare, quota):
+    """The fewest failures, then the most collected, the least moving and the least from the depot.
 
     The server searches backward from the last stop. This drives forward, and keeps the cheapest way
-    to leave each stop with each load.
+    to leave each stop with each load. A stop has a curve for each number that it may give up.
     """
-    costs = {aboard: (0, 0)}
-    for available, _, curve in stops:
-        harmless = [level for level, left in enumerate(curve) if left <= curve[available]]
+    starts = [working] if spare is None else range(min(working + spare, space) + 1)
+    costs = {(load, 0): (0, abs(load - working), max(load - working, 0)) for load in starts}
+    for available, curves in stops:
+        harmless = [
+            (collect, available - level, left)
+            for collect, curve in enumerate(curves)
+            for level, left in enumerate(curve)
+            if left <= curves[0][available]
+        ]
         ways = defaultdict(list)
-        for load, (refused, moved) in costs.items():
-            for level in harmless:
-                taken = available - level
-                if 0 <= load + taken <= space:
-                    ways[load + taken].append((refused + curve[level], moved + abs(taken)))
-        costs = {load: min(found) for load, found in ways.items()}
-    return min(costs.values())
+        for (load, collected), (refused, moved, loaded) in costs.items():
+            for collect, taken, left in harmless:
+                if collected + collect <= quota and 0 <= load + taken <= space - collected - collect:
+                    ways[load + taken, collected + collect].append((refused + left, moved + abs(taken), loaded))
+        costs = {state: min(found) for state, found in ways.items()}
+    return min((refused, -collected, moved, loaded) for (_, collected), (refused, moved, loaded) in costs.items())
 
 
-def check_plan(city, targets, van, capacity, route):
-    """Returns how many more failures the plan leaves than the targets would."""
+def check_plan(city, targets, van, capacity, route, spare=None, quota=0):
+    """Returns the plan, and how many more failures it leaves than the targets would."""
     call("PATCH", f"/vans/{van}", {"capacity": capacity})
-    plan = call("GET", f"/vans/{van}/plan?from={route[0]}", copy=1)
-    load, broken = len(city.aboard(van)), len(city.aboard(van) & city.broken)
-    assert (plan["capacity"], plan["starting_load"]) == (capacity, load)
+    path = f"/vans/{van}/plan?from={route[0]}"
+    path += (f"&depot={spare}" if spare is not None else "") + (f"&collect={quota}" if quota else "")
+    plan = call("GET", path, copy=1)
+    assert plan == call("GET", path)
+    working, broken = len(city.aboard(van) - city.broken), len(city.aboard(van) & city.broken)
+    assert (plan["capacity"], plan["starting_load"]) == (capacity, working + broken)
     assert [stop["station_id"] for stop in plan["stops"]] == route
 
-    expected = [(city.stock(station)[0], *targets[station]) for station in route]
-    least = least_cost(expected, load - broken, capacity - broken)
-    refused = moved = 0
-    for stop, (available, target, curve) in zip(plan["stops"], expected):
+    expected = []
+    for station in route:
+        freed = range(1, len(city.collectable(station)[:quota]) + 1)
+        curves = [targets[station][1], *(city.curve(station, COMPARABLE, docks) for docks in freed)]
+        expected.append((city.stock(station)[0], curves))
+    least = least_cost(expected, working, capacity - (broken if spare is None else 0), spare, quota)
+
+    refused = collected = moved = loaded = 0
+    depot = plan["depot"]
+    assert (depot is None) == (spare is None)
+    if depot:
+        assert depot["unload"] == sorted(city.aboard(van) & city.broken), depot
+        working, broken = working + depot["pick_up"] - depot["drop_off"], 0
+        assert depot["pick_up"] <= spare and 0 <= depot["load"] == working <= capacity, depot
+        moved, loaded = depot["pick_up"] + depot["drop_off"], depot["pick_up"]
+
+    for stop, (available, curves) in zip(plan["stops"], expected):
+        station, collect = stop["station_id"], len(stop["collect"])
         left = available - stop["pick_up"] + stop["drop_off"]
-        load += available - left
-        assert (stop["available"], stop["target"]) == (available, target), stop
-        assert broken <= load <= capacity and stop["load"] == load, stop
-        assert 0 <= left < len(curve) and curve[left] <= curve[available], stop
-        assert stop["failures_saved"] == curve[available] - curve[left], stop
-        assert stop["days_left_out"] == city.left_out(stop["station_id"], COMPARABLE), stop
-        refused += curve[left]
+        working, collected = working + available - left, collected + collect
+        assert (stop["available"], stop["target"]) == (available, targets[station][0]), stop
+        assert stop["collect"] == city.collectable(station)[:collect], stop
+        assert working >= 0 and stop["load"] == working + broken + collected <= capacity, stop
+        assert 0 <= left <= city.stock(station)[1] + collect, stop
+        assert stop["failures_saved"] == curves[0][available] - curves[collect][left] >= 0, stop
+        assert stop["days_left_out"] == city.left_out(station, COMPARABLE), stop
+        refused += curves[collect][left]
         moved += stop["pick_up"] + stop["drop_off"]
-    assert (refused, moved) == least
+    assert (refused, -collected, moved, loaded) == least
     assert sum(stop["failures_saved"] for stop in plan["stops"]) > 0
-    return refused - sum(curve[target] for _, target, curve in expected)
+    return plan, refused - sum(min(targets[station][1]) for station in route)
+
+
+def drive(city, van, plan):
+    """Carries out a plan from the depot and reports it, and checks that each stop keeps its promise."""
+    def failures_if_left(station):
+        return call("GET", f"/stations/{station}/target")["station"]["failures_if_left"]
+
+    def report(station, second, step, from_there, collect=(), unload=()):
+        picked_up, dropped_off = from_there[:step["pick_up"]], sorted(city.aboard(van) - city.broken)[:step["drop_off"]]
+        assert (len(picked_up), len(dropped_off)) == (step["pick_up"], step["drop_off"]), step
+        at = NOW - timedelta(seconds=300 - second)
+        call("POST", *city.move(van, station, at, [*picked_up, *collect], [*dropped_off, *unload]))
+        found = call("GET", f"/vans/{van}")
+        assert found["working"] + found["broken"] == step["load"], step
+
+    report(None, 0, plan["depot"], list(range(10**14, 10**14 + CAPACITY)), unload=plan["depot"]["unload"])
+    for second, stop in enumerate(plan["stops"], 1):
+        station = stop["station_id"]
+        before, had_excess = failures_if_left(station), city.has_excess(station)
+        report(station, second, stop, sorted(city.docked(station) - city.broken), collect=stop["collect"])
+        saved = before - failures_if_left(station)
+        assert saved >= 0 if had_excess else saved == stop["failures_saved"], stop
 
 
 def check_plans(city, targets):
@@ -326,8 +377,13 @@ def check_plans(city, targets):
 
     # A small van can't serve every stop, so its plan has to choose.
     call("POST", *city.move(van, None, NOW - timedelta(minutes=7), dropped_off=spares[5:20]))
-    assert check_plan(city, targets, van, 8, route) > 0
-    assert check_plan(city, targets, van, 5, route[STATIONS // 2:]) > 0
+    assert check_plan(city, targets, van, 8, route)[1] > 0
+    assert check_plan(city, targets, van, 5, route[STATIONS // 2:])[1] > 0
+
+    check_plan(city, targets, van, CAPACITY, route[2:], spare=1000)
+    check_plan(city, targets, van, 8, route, quota=20)
+    check_plan(city, targets, van, 5, route[STATIONS // 2:], spare=0, quota=2)
+    drive(city, van, check_plan(city, targets, van, 30, route, spare=12, quota=20)[0])
 
 
 def check_advice(city):
