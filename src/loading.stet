@@ -125,27 +125,24 @@ pub spec fn is_best_plan(
 
 // ## The search
 
-data Cost { failures: Int, collected: Int, moving: Int }
-data Plan { choices: List<Choice>, cost: Cost }
+// The largest search compares 1.6 billion costs, so each is one number. A collected bicycle
+// outweighs all the moving that a route can have, and a failure outweighs all of both.
+const collected_weight = 50_000
+const failure_weight = 21 * collected_weight
 
-spec fn is_at_most(cost: Cost, failures: Int, collected: Int, moving: Int) -> Bool {
-  (cost.failures, -cost.collected, cost.moving) <= (failures, -collected, moving)
+spec fn cost_of(stops: [Stop], choices: [Choice]) -> Int {
+  failures_of(stops, choices) * failure_weight
+    - collected_by(choices) * collected_weight
+    + moving_of(stops, choices)
 }
+
+data Plan { choices: List<Choice>, cost: Int }
 
 spec fn is_best(plan: Plan, stops: [Stop], aboard: Int, space: Int, quota: Int) -> Bool {
   is_possible(stops, plan.choices, aboard, space, quota)
-    and plan.cost.failures == failures_of(stops, plan.choices)
-    and plan.cost.collected == collected_by(plan.choices)
-    and plan.cost.moving == moving_of(stops, plan.choices)
+    and plan.cost == cost_of(stops, plan.choices)
     and every other: List<Choice> {
-      if is_possible(stops, other, aboard, space, quota) {
-        is_at_most(
-          plan.cost,
-          failures_of(stops, other),
-          collected_by(other),
-          moving_of(stops, other),
-        )
-      }
+      if is_possible(stops, other, aboard, space, quota) { plan.cost <= cost_of(stops, other) }
     }
 }
 
@@ -164,79 +161,93 @@ fn best_plans(stops: [Stop], space: Size, quota: Size) -> List<List<Plan>> {
   claim are_best(result, stops, space, quota)
 
   if stops.is_empty() {
-    done = Plan { choices: [], cost: Cost { failures: 0, collected: 0, moving: 0 } }
+    done = Plan { choices: [], cost: 0 }
     return List.filled_by(min(space, quota) + 1, n => List.filled(space - n + 1, done))
   }
 
   // allow(deep-input): it goes one level deeper for each stop, and a route has at most 200.
   later = best_plans(stops[1..], space, quota)
+  prices = prices_at(stops[0])
   List.filled_by(later.size, n => {
     List.filled_by(
       space - n + 1,
-      aboard => best_plan(stops, aboard, space - n, quota - n, later[n..]),
+      aboard => best_plan(stops, prices, aboard, space - n, quota - n, later[n..]),
     )
   })
 }
 
+// What each choice at a stop adds to the cost, or none if the station would be worse off.
+fn prices_at(stop: Stop) -> List<List<Int?>> {
+  List.filled_by(stop.failures.size, collect => {
+    List.filled_by(stop.failures[collect].size, level => price(stop, collect, level))
+  })
+}
+
+fn price(stop: Stop, collect: Size, level: Size) -> Int? {
+  failures = stop.failures[collect][level]
+  if failures > stop.failures[0][stop.available] { return none }
+  failures * failure_weight - collect * collected_weight + (level - stop.available).abs()
+}
+
 // Tries each choice at the first stop, followed by the best plan for the rest.
-fn best_plan(stops: [Stop], aboard: Size, space: Size, quota: Size, later: [List<Plan>]) -> Plan {
+fn best_plan(
+  stops: [Stop],
+  prices: [List<Int?>],
+  aboard: Size,
+  space: Size,
+  quota: Size,
+  later: [List<Plan>],
+) -> Plan {
   require stops.size > 0 and aboard <= space
   proved require are_best(later, stops[1..], space, quota)
   claim is_best(result, stops, aboard, space, quota)
 
-  stop = stops[0]
-  now = stop.available
-  if_passed = stop.failures[0][now]
-
+  now = stops[0].available
   var best = Choice { collect: 0, level: now }
-  var best_cost = later[0][aboard].cost.with_stop(if_passed, 0, 0)
-  for collect in 0..min(stop.failures.size, later.size) {
-    failures = stop.failures[collect]
-    rest = later[collect]
-    lowest = max(0, now + aboard - (space - collect))
-    highest = min(failures.size - 1, now + aboard)
-    for level in lowest..highest + 1 {
-      if failures[level] > if_passed { continue }
-      cost =
-        rest[aboard + now - level].cost.with_stop(failures[level], collect, (level - now).abs())
-      if is_cheaper(cost, best_cost) {
-        best = Choice { collect, level }
-        best_cost = cost
-      }
+  var best_cost = stops[0].failures[0][now] * failure_weight + later[0][aboard].cost
+  for collect in 0..min(prices.size, later.size) {
+    if cheaper_level(prices[collect], now + aboard, later[collect], best_cost)
+        is some((level, cost)) {
+      best = Choice { collect, level }
+      best_cost = cost
     }
   }
 
   Plan { choices: [best] + later[best.collect][aboard + now - best.level].choices, cost: best_cost }
 }
 
-fn Cost.with_stop(self, failures: Int, collected: Int, moving: Int) -> Cost {
-  Cost {
-    failures: @failures + failures,
-    collected: @collected + collected,
-    moving: @moving + moving,
+// The cheapest level and its cost, if that's below `to_beat`. `working` is the bicycles that the
+// station and the van have between them.
+fn cheaper_level(prices: [Int?], working: Size, rest: [Plan], to_beat: Int) -> (Int, Int)? {
+  var best = 0, best_cost = to_beat
+  for level in max(0, working + 1 - rest.size)..min(prices.size, working + 1) {
+    here = prices[level] else continue
+    cost = here + rest[working - level].cost
+    if cost < best_cost {
+      best = level
+      best_cost = cost
+    }
   }
+
+  if best_cost < to_beat { (best, best_cost) } else { none }
 }
 
-fn is_cheaper(a: Cost, b: Cost) -> Bool {
-  (a.failures, -a.collected, a.moving) < (b.failures, -b.collected, b.moving)
-}
-
-// How many working bicycles to leave the depot with, given the best plan for each number.
+// How many working bicycles to leave the depot with, given the best plan for each number. The
+// lowest wins a tie.
 fn best_start(working: Size, spare: Spare, plans: [Plan]) -> Size {
   require working < plans.size
 
   most = working + min(spare, plans.size - 1 - working)
-  var best = working
-  for aboard in 0..most + 1 {
+  var best = 0
+  for aboard in 1..most + 1 {
     if cost_from(working, aboard, plans) < cost_from(working, best, plans) { best = aboard }
   }
 
   best
 }
 
-fn cost_from(working: Size, aboard: Size, plans: [Plan]) -> (Int, Int, Int, Int) {
-  (cost, taken) = (plans[aboard].cost, aboard - working)
-  (cost.failures, -cost.collected, cost.moving + taken.abs(), max(taken, 0))
+fn cost_from(working: Size, aboard: Size, plans: [Plan]) -> Int {
+  (aboard - working).abs() + plans[aboard].cost
 }
 
 // ## The driver's steps
