@@ -33,19 +33,16 @@ fn show_bicycle(_: SignedIn<Text>, number: Int) -> Bicycle {
   error.found(db.one<Bicycle>("select * from {access.bicycles()} where number = {number}"))
 }
 
+// These two return numbers in no order. Asked for the lowest few, Postgres may go through every
+// bicycle in the city.
 pub fn broken_aboard(edit tx: Tx, van_id: Int) -> List<Int> {
-  tx.all<Int>(
-    "select number from {access.bicycles()} where van_id = {van_id} and is_broken order by number"
-  )
+  tx.all<Int>("select number from {access.bicycles()} where van_id = {van_id} and is_broken")
 }
 
-// The lowest numbers among a station's broken bicycles, in order.
-pub fn lowest_broken_at(edit tx: Tx, station_id: Int, count: Size) -> List<Int> {
-  if count == 0 { return [] }
-  tx.all<Int>("""
-    select number from {access.bicycles()} where station_id = {station_id} and is_broken
-    order by number limit {count}
-    """)
+pub fn broken_at(edit tx: Tx, station_id: Int) -> List<Int> {
+  tx.all<Int>(
+    "select number from {access.bicycles()} where station_id = {station_id} and is_broken"
+  )
 }
 
 data Condition is Json { is_broken: Bool }

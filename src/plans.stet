@@ -249,7 +249,7 @@ fn look_ahead(edit tx: Tx, station: Station, morning: Morning, quota: Quota) -> 
     station,
     target: replay.outlook(stock, past.days).target,
     stop: Stop { available: stock.available, failures },
-    collectable: bicycles.lowest_broken_at(edit tx, station.id, most),
+    collectable: if most == 0 { [] } else { bicycles.broken_at(edit tx, station.id).sorted() },
     left_out: past.left_out,
   }
 }
@@ -297,7 +297,12 @@ fn read_records(edit tx: Tx, id: Int, wanted: Wanted, options: Options) -> Recor
     ahead.push(look_ahead(edit tx, station, morning, options.collect))
   }
 
-  unload: List<Int> = if options.depot is none { [] } else { bicycles.broken_aboard(edit tx, id) }
+  unload: List<Int> = if options.depot is none {
+    []
+  } else {
+    bicycles.broken_aboard(edit tx, id).sorted()
+  }
+
   Records { morning, cargo, unload, ahead }
 }
 
