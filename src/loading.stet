@@ -136,6 +136,19 @@ spec fn cost_of(stops: [Stop], choices: [Choice]) -> Int {
     + moving_of(stops, choices)
 }
 
+proof fn totals_are_bounded(stops: [Stop], choices: [Choice], aboard: Int, space: Int, quota: Int) {
+  require is_possible(stops, choices, aboard, space, quota)
+    and 0 <= aboard <= space <= 200
+    and quota >= 0
+  claim 0 <= collected_by(choices) <= quota
+  claim 0 <= moving_of(stops, choices) <= 200 * stops.size
+
+  if stops.size > 0 {
+    (after, collect) = (aboard + stops[0].available - choices[0].level, choices[0].collect)
+    totals_are_bounded(stops[1..], choices[1..], after, space - collect, quota - collect)
+  }
+}
+
 data Plan { choices: List<Choice>, cost: Int }
 
 spec fn is_best(plan: Plan, stops: [Stop], aboard: Int, space: Int, quota: Int) -> Bool {
@@ -176,8 +189,26 @@ fn best_plans(stops: [Stop], space: Size, quota: Size) -> List<List<Plan>> {
   })
 }
 
-// What each choice at a stop adds to the cost, or none if the station would be worse off.
+// `prices[collect][level]` is what that choice adds to the cost, or none if it isn't allowed.
+spec fn are_prices(prices: [List<Int?>], stop: Stop) -> Bool {
+  prices.size == stop.failures.size and every collect in 0..prices.size {
+    prices[collect].size == stop.failures[collect].size and every level in 0..prices[collect].size {
+      failures = stop.failures[collect][level]
+      match prices[collect][level] {
+        none => failures > stop.failures[0][stop.available]
+        some(cost) => failures <= stop.failures[0][stop.available]
+          and cost
+            == failures * failure_weight
+              - collect * collected_weight
+              + (level - stop.available).abs()
+      }
+    }
+  }
+}
+
 fn prices_at(stop: Stop) -> List<List<Int?>> {
+  claim are_prices(result, stop)
+
   List.filled_by(stop.failures.size, collect => {
     List.filled_by(stop.failures[collect].size, level => price(stop, collect, level))
   })
@@ -199,13 +230,19 @@ fn best_plan(
   later: [List<Plan>],
 ) -> Plan {
   require stops.size > 0 and aboard <= space
-  proved require are_best(later, stops[1..], space, quota)
+  proved require are_prices(prices, stops[0]) and are_best(later, stops[1..], space, quota)
   claim is_best(result, stops, aboard, space, quota)
 
   now = stops[0].available
   var best = Choice { collect: 0, level: now }
   var best_cost = stops[0].failures[0][now] * failure_weight + later[0][aboard].cost
   for collect in 0..min(prices.size, later.size) {
+    invariant 0 <= best.collect < min(prices.size, later.size)
+    invariant costs(prices[best.collect], now + aboard, later[best.collect], best.level, best_cost)
+    invariant every tried in 0..collect {
+      none_cheaper(prices[tried], now + aboard, later[tried], best_cost)
+    }
+
     if cheaper_level(prices[collect], now + aboard, later[collect], best_cost)
         is some((level, cost)) {
       best = Choice { collect, level }
@@ -213,14 +250,62 @@ fn best_plan(
     }
   }
 
+  prove every other: List<Choice> {
+    if is_possible(stops, other, aboard, space, quota) { best_cost <= cost_of(stops, other) }
+  } by {
+    spec first = other[0]
+    spec after = aboard + now - first.level
+    prove 0 <= first.collect < min(prices.size, later.size)
+    prove none_cheaper(prices[first.collect], now + aboard, later[first.collect], best_cost)
+    prove is_best(
+      later[first.collect][after],
+      stops[1..],
+      after,
+      space - first.collect,
+      quota - first.collect,
+    )
+    prove later[first.collect][after].cost <= cost_of(stops[1..], other[1..])
+    prove prices[first.collect][first.level] is not none
+  }
+
   Plan { choices: [best] + later[best.collect][aboard + now - best.level].choices, cost: best_cost }
+}
+
+spec fn costs(prices: [Int?], working: Int, rest: [Plan], level: Int, cost: Int) -> Bool {
+  0 <= level < prices.size
+    and 0 <= working - level < rest.size
+    and prices[level] is some(here)
+    and cost == here + rest[working - level].cost
+}
+
+spec fn none_cheaper(prices: [Int?], working: Int, rest: [Plan], cost: Int) -> Bool {
+  every level in 0..prices.size {
+    if 0 <= working - level < rest.size and prices[level] is some(here) {
+      cost <= here + rest[working - level].cost
+    }
+  }
 }
 
 // The cheapest level and its cost, if that's below `to_beat`. `working` is the bicycles that the
 // station and the van have between them.
 fn cheaper_level(prices: [Int?], working: Size, rest: [Plan], to_beat: Int) -> (Int, Int)? {
+  claim match result {
+    none => none_cheaper(prices, working, rest, to_beat)
+    some((level, cost)) => cost < to_beat
+      and costs(prices, working, rest, level, cost)
+      and none_cheaper(prices, working, rest, cost)
+  }
+
   var best = 0, best_cost = to_beat
   for level in max(0, working + 1 - rest.size)..min(prices.size, working + 1) {
+    invariant best_cost == to_beat
+      or (best_cost < to_beat and costs(prices, working, rest, best, best_cost))
+    invariant every tried in 0..min(level, prices.size) {
+      if 0 <= working - tried < rest.size and prices[tried] is some(here) {
+        best_cost <= here + rest[working - tried].cost
+      }
+    }
+
     here = prices[level] else continue
     cost = here + rest[working - level].cost
     if cost < best_cost {
@@ -236,18 +321,63 @@ fn cheaper_level(prices: [Int?], working: Size, rest: [Plan], to_beat: Int) -> (
 // lowest wins a tie.
 fn best_start(working: Size, spare: Spare, plans: [Plan]) -> Size {
   require working < plans.size
+  claim result < plans.size and result - working <= spare
+  claim every aboard in 0..plans.size {
+    if aboard - working <= spare { is_no_worse_start(working, plans, result, aboard) }
+  }
 
   most = working + min(spare, plans.size - 1 - working)
   var best = 0
   for aboard in 1..most + 1 {
+    invariant 0 <= best < aboard
+    invariant every tried in 0..aboard { is_no_worse_start(working, plans, best, tried) }
+
     if cost_from(working, aboard, plans) < cost_from(working, best, plans) { best = aboard }
   }
 
   best
 }
 
+spec fn is_no_worse_start(working: Int, plans: [Plan], a: Int, b: Int) -> Bool {
+  require 0 <= a < plans.size and 0 <= b < plans.size
+
+  ((a - working).abs() + plans[a].cost, a) <= ((b - working).abs() + plans[b].cost, b)
+}
+
 fn cost_from(working: Size, aboard: Size, plans: [Plan]) -> Int {
   (aboard - working).abs() + plans[aboard].cost
+}
+
+// The working bicycles to set out with, and the choice at each stop.
+fn search(cargo: Cargo, options: Options, stops: [Stop]) -> (Size, List<Choice>) {
+  require stops.size <= 200
+  claim is_best_plan(cargo, options, stops, result.0, result.1)
+
+  space = if options.depot is none { cargo.capacity - cargo.broken } else { cargo.capacity }
+  plans = best_plans(stops, space, options.collect)[0]
+  aboard = if options.depot is some(spare) {
+    best_start(cargo.working, spare, plans)
+  } else {
+    cargo.working
+  }
+
+  choices = plans[aboard].choices
+  prove is_best(plans[aboard], stops, aboard, space, options.collect)
+
+  // The lowest cost has the best rank, since no total can reach the weight of the one before it.
+  prove every other_aboard: Int, other: List<Choice> {
+    if can_be_driven(cargo, options, stops, other_aboard, other) {
+      rank(cargo, stops, aboard, choices) <= rank(cargo, stops, other_aboard, other)
+    }
+  } by {
+    totals_are_bounded(stops, choices, aboard, space, options.collect)
+    totals_are_bounded(stops, other, other_aboard, space, options.collect)
+    prove is_best(plans[other_aboard], stops, other_aboard, space, options.collect)
+    prove is_no_worse_start(cargo.working, plans, aboard, other_aboard)
+    prove plans[other_aboard].cost <= cost_of(stops, other)
+  }
+
+  (aboard, choices)
 }
 
 // ## The driver's steps
@@ -303,23 +433,39 @@ pub fn plan(cargo: Cargo, options: Options, stops: [Stop]) -> Night {
       and is_best_plan(cargo, options, stops, setting_out, made)
   }
 
+  (aboard, choices) = search(cargo, options, stops)
   broken = if options.depot is none { cargo.broken } else { 0 }
-  space = cargo.capacity - broken
-  plans = best_plans(stops, space, options.collect)[0]
-  aboard = if options.depot is some(spare) {
-    best_start(cargo.working, spare, plans)
-  } else {
-    cargo.working
-  }
 
-  choices = plans[aboard].choices
   var steps = List<Step>(), load = aboard + broken
   depot = step_taking(aboard - cargo.working, 0, load)
+  spec var collected = 0
   for i, stop in stops {
+    invariant steps.size == i and collected == steps.sum(step => step.collect)
+    invariant 0 <= collected <= options.collect
+    invariant is_possible(
+      stops[i..],
+      choices[i..],
+      load - broken - collected,
+      cargo.capacity - broken - collected,
+      options.collect - collected,
+    )
+    invariant load == if i == 0 { depot.load } else { steps[i - 1].load }
+    invariant every j, step in steps {
+      is_allowed(stops[j], choices[j])
+        and choices[j].collect == step.collect
+        and choices[j].level == stops[j].available - step.pick_up + step.drop_off
+    }
+
+    invariant every j, step in steps {
+      broken + steps[..j + 1].sum(each => each.collect) <= step.load <= cargo.capacity
+    }
+
     taken = stop.available - choices[i].level
     load += taken + choices[i].collect
+    spec collected += choices[i].collect
     steps.push(step_taking(taken, choices[i].collect, load))
   }
 
+  prove are_made_by(choices, stops, steps)
   Night { depot, steps }
 }
