@@ -100,6 +100,25 @@ spec fn may_collect(station: Station) -> Int {
   if station.working + station.broken > station.docks { 0 } else { station.broken }
 }
 
+spec fn failures_if_left(station: Station, days: [Day]) -> Int {
+  replay.failures_over(days, station.unblocked_docks(), station.available())
+}
+
+// Once the stop is carried out at a station with no excess, the same days have just as many fewer
+// failures as the stop said.
+spec fn keeps_its_promise(stop: StopView, ahead: Ahead, quota: Int) -> Bool {
+  was = ahead.station
+  every days: List<Day>, now: Station {
+    if is_replay_of(ahead, days, quota)
+        and was.working + was.broken <= was.docks
+        and now.docks == was.docks
+        and now.working == was.working - stop.pick_up + stop.drop_off
+        and now.broken == was.broken - stop.collect.size {
+      failures_if_left(was, days) - failures_if_left(now, days) == stop.failures_saved
+    }
+  }
+}
+
 // All that a plan needs from the database.
 data Records { morning: Morning, cargo: Cargo, unload: List<Int>, ahead: List<Ahead> }
 
@@ -152,20 +171,20 @@ fn plan_view(records: Records, options: Options) -> PlanView {
   // The driver finds a working bicycle for each pickup, and an empty dock for each drop-off.
   claim every i, stop in result.stops {
     station = ahead[i].station
+    free = max(station.docks - station.working - station.broken + stop.collect.size, 0)
     0 <= stop.pick_up <= station.available()
-      and 0
-        <= stop.drop_off
-        <= max(station.docks - station.working - station.broken + stop.collect.size, 0)
+      and 0 <= stop.drop_off <= free
       and (stop.pick_up == 0 or stop.drop_off == 0)
   }
 
-  // No station is worse off, and no other plan does better.
+  // No station is worse off, each saves what its stop says, and no other plan does better.
   claim every i, stop in result.stops {
     failures = ahead[i].stop.failures
-    stop.failures_saved
-        == failures[0][stop.available] - failures[stop.collect.size][level_left(stop)]
-      and stop.failures_saved >= 0
+    saved = failures[0][stop.available] - failures[stop.collect.size][level_left(stop)]
+    stop.failures_saved == saved and saved >= 0
   }
+
+  claim every i, stop in result.stops { keeps_its_promise(stop, ahead[i], options.collect) }
 
   claim any made: List<Choice> {
     made.size == ahead.size
@@ -236,9 +255,18 @@ spec fn is_replayed_for(ahead: Ahead, morning: Morning, quota: Int) -> Bool {
   }
 }
 
+// If anything may be collected there, it's from this station's broken bicycles, lowest first.
+spec fn lists_its_broken(ahead: Ahead) -> Bool {
+  ahead.stop.failures.size == 1 or any bicycles.broken_at(_, station_id) returned numbers {
+    station_id == ahead.station.id and ahead.collectable == numbers.sorted()
+  }
+}
+
 fn look_ahead(edit tx: Tx, station: Station, morning: Morning, quota: Quota) -> Ahead {
   claim if succeeds {
-    result.station == station and is_replayed_for(result, morning, quota)
+    result.station == station
+      and is_replayed_for(result, morning, quota)
+      and lists_its_broken(result)
   }
 
   (stock, past) = (station.stock(), history.visits(edit tx, station.id, morning.comparable))
@@ -282,6 +310,17 @@ fn read_records(edit tx: Tx, id: Int, wanted: Wanted, options: Options) -> Recor
     }
   }
 
+  // The bicycles that they name are the broken ones that were read for that station or van.
+  claim if succeeds {
+    every each in result.ahead { lists_its_broken(each) }
+  }
+
+  claim if succeeds and options.depot is not none {
+    any bicycles.broken_aboard(_, van_id) returned numbers {
+      van_id == id and result.unload == numbers.sorted()
+    }
+  }
+
   cargo = cargo_of(vans.find(edit tx, id))
   morning = history.morning(edit tx, wanted.date)
   route = van_routes.station_ids(edit tx, id)
@@ -316,7 +355,10 @@ fn show_plan(
   // The driver gets the plan for what was read, with the options that were asked for.
   claim if succeeds {
     any read_records(_, van_id, asked, given) returned records {
-      (van_id, asked, given) == (id, wanted, options) and result == plan_view(records, options)
+      (van_id, asked, given) == (id, wanted, options)
+        and any plan_view(planned, used) returned view {
+          planned == records and used == options and result == view
+        }
     }
   }
 
