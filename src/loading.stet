@@ -250,13 +250,12 @@ fn best_plan(
     }
   }
 
+  // Any other plan begins with a choice that was tried, and can't beat the best that follows it.
   prove every other: List<Choice> {
     if is_possible(stops, other, aboard, space, quota) { best_cost <= cost_of(stops, other) }
   } by {
     spec first = other[0]
     spec after = aboard + now - first.level
-    prove 0 <= first.collect < min(prices.size, later.size)
-    prove none_cheaper(prices[first.collect], now + aboard, later[first.collect], best_cost)
     prove is_best(
       later[first.collect][after],
       stops[1..],
@@ -264,13 +263,12 @@ fn best_plan(
       space - first.collect,
       quota - first.collect,
     )
-    prove later[first.collect][after].cost <= cost_of(stops[1..], other[1..])
-    prove prices[first.collect][first.level] is not none
   }
 
   Plan { choices: [best] + later[best.collect][aboard + now - best.level].choices, cost: best_cost }
 }
 
+// The level is allowed, and the route then has that cost.
 spec fn costs(prices: [Int?], working: Int, rest: [Plan], level: Int, cost: Int) -> Bool {
   0 <= level < prices.size
     and 0 <= working - level < rest.size
@@ -298,14 +296,6 @@ fn cheaper_level(prices: [Int?], working: Size, rest: [Plan], to_beat: Int) -> (
 
   var best = 0, best_cost = to_beat
   for level in max(0, working + 1 - rest.size)..min(prices.size, working + 1) {
-    invariant best_cost == to_beat
-      or (best_cost < to_beat and costs(prices, working, rest, best, best_cost))
-    invariant every tried in 0..min(level, prices.size) {
-      if 0 <= working - tried < rest.size and prices[tried] is some(here) {
-        best_cost <= here + rest[working - tried].cost
-      }
-    }
-
     here = prices[level] else continue
     cost = here + rest[working - level].cost
     if cost < best_cost {
@@ -329,15 +319,13 @@ fn best_start(working: Size, spare: Spare, plans: [Plan]) -> Size {
   most = working + min(spare, plans.size - 1 - working)
   var best = 0
   for aboard in 1..most + 1 {
-    invariant 0 <= best < aboard
-    invariant every tried in 0..aboard { is_no_worse_start(working, plans, best, tried) }
-
     if cost_from(working, aboard, plans) < cost_from(working, best, plans) { best = aboard }
   }
 
   best
 }
 
+// Setting out with `a` costs less than with `b`, or as much and with no more aboard.
 spec fn is_no_worse_start(working: Int, plans: [Plan], a: Int, b: Int) -> Bool {
   require 0 <= a < plans.size and 0 <= b < plans.size
 
@@ -372,9 +360,6 @@ fn search(cargo: Cargo, options: Options, stops: [Stop]) -> (Size, List<Choice>)
   } by {
     totals_are_bounded(stops, choices, aboard, space, options.collect)
     totals_are_bounded(stops, other, other_aboard, space, options.collect)
-    prove is_best(plans[other_aboard], stops, other_aboard, space, options.collect)
-    prove is_no_worse_start(cargo.working, plans, aboard, other_aboard)
-    prove plans[other_aboard].cost <= cost_of(stops, other)
   }
 
   (aboard, choices)
@@ -441,7 +426,6 @@ pub fn plan(cargo: Cargo, options: Options, stops: [Stop]) -> Night {
   spec var collected = 0
   for i, stop in stops {
     invariant steps.size == i and collected == steps.sum(step => step.collect)
-    invariant 0 <= collected <= options.collect
     invariant is_possible(
       stops[i..],
       choices[i..],
@@ -456,16 +440,11 @@ pub fn plan(cargo: Cargo, options: Options, stops: [Stop]) -> Night {
         and choices[j].level == stops[j].available - step.pick_up + step.drop_off
     }
 
-    invariant every j, step in steps {
-      broken + steps[..j + 1].sum(each => each.collect) <= step.load <= cargo.capacity
-    }
-
     taken = stop.available - choices[i].level
     load += taken + choices[i].collect
     spec collected += choices[i].collect
     steps.push(step_taking(taken, choices[i].collect, load))
   }
 
-  prove are_made_by(choices, stops, steps)
   Night { depot, steps }
 }

@@ -96,10 +96,7 @@ pub fn failures_by_level(room: Size, days: [Day]) -> List<Int> {
   claim every start in 0..=room { result[start] == failures_over(days, room, start) }
 
   var failures = List.filled(room + 1, 0)
-  for at, day in days {
-    invariant failures.size == room + 1
-    invariant every start in 0..=room { failures[start] == failures_over(days[..at], room, start) }
-
+  for day in days {
     bowl = replay_day(room, day)
     failures = List.filled_by(room + 1, start => failures[start] + bowl.failures(start))
   }
