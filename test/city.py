@@ -426,8 +426,19 @@ def check_largest_replay(city):
         assert (advice["failures_now"], advice["failures_saved"]) == (days * (MAX_ENTRIES - 500), days * 500)
         assert target["days_left_out"] == stop["days_left_out"] == advice["days_left_out"] == left_out
 
+    def check_collecting():
+        """The station is replayed for each number of its 20 broken bicycles, which then leave."""
+        broken = list(range(3 * BICYCLES, 3 * BICYCLES + 20))
+        call("POST", *city.move(van, station, NOW - timedelta(minutes=2), dropped_off=broken))
+        for bicycle in broken:
+            call("PUT", f"/bicycles/{bicycle}/condition", {"is_broken": True})
+        [stop] = call("GET", f"/vans/{van}/plan?depot={CAPACITY}&collect=20")["stops"]
+        assert (stop["collect"], stop["drop_off"], stop["failures_saved"]) == (broken, CAPACITY, 28 * CAPACITY), stop
+        call("POST", *city.move(van, None, NOW - timedelta(minutes=1), dropped_off=broken))
+
     depart(range(MAX_ENTRIES))
     check(28, [])
+    check_collecting()
     depart([MAX_ENTRIES])
     check(0, [str(date) for date in RECENT])
 
