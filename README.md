@@ -31,10 +31,52 @@ Here a week ago four people found the hill empty, and three found the quay full:
     api /bicycles/4/condition -X PUT --json '{"is_broken": true}'
     api /vans --json '{"name": "Blue", "capacity": 10}'
     api /vans/1/route -X PUT --json '{"station_ids": [1, 2]}'
-    api "/vans/1/plan?date=$(TZ=$CITY_TIME_ZONE date -d '163 hours' +%F)"
+    plan="/vans/1/plan?date=$(TZ=$CITY_TIME_ZONE date -d '163 hours' +%F)"
+    api "$plan"
 
 The plan is for the same day next week (163 hours on, since a day begins at 05:00). It picks up the
 quay's three working bicycles and drops them on the hill, which is then one short of its target.
+
+## A driver's night
+The same van begins at the depot, which can spare five bicycles, and may collect two broken ones:
+
+    api "$plan&depot=5&collect=2"
+
+| | `unload` | `pick_up` | `drop_off` | `collect` | `load` | `failures_saved` |
+|-|-|-|-|-|-|-|
+| `depot` | `[]` | 1 | 0 | | 1 | |
+| Quay | | 3 | 0 | `[4]` | 5 | 3 |
+| Hill | | 0 | 4 | `[]` | 1 | 4 |
+
+Asking records nothing. The driver reports each move with the bicycles' numbers, and puts collected
+ones in `picked_up` and unloaded ones in `dropped_off`:
+
+    move() { api /vans/1/moves --json '{"at": "'$(date -u +%FT%T.%3NZ)'", '"$1}"; }
+    move '"station_id": null, "picked_up": [9]'
+    move '"station_id": 1, "picked_up": [1, 2, 3, 4]'
+    move '"station_id": 2, "dropped_off": [1, 2, 3, 9]'
+    move '"station_id": null, "dropped_off": [4]'
+
+The last report leaves the broken bicycle at the depot. If it stays aboard, the next plan with
+`?depot=` lists it in `unload`. To ask again on the way, pass `?from=` the next station, leave out
+`depot`, and lower `collect` by those already taken, since the ones aboard don't count toward it.
+
+- **Lending.** A plan may leave a station away from its target, so long as it has no more failures
+  than if the van had passed by. So a stop may save nobody itself.
+- **`?depot=N`** says that the van is at the depot, which can spare N working bicycles (0 or more).
+  All the broken ones come off, and the van picks up at most N, drops some off, or does neither.
+  Without it, `depot` is null. `starting_load` is always what's on record now.
+- **`?collect=N`**, from 0 to 20, lets it collect up to N broken bicycles over all its stops. They're
+  each station's lowest numbers, and never from one that shows `excess`. They count in `load`, and
+  not in `pick_up`. Their docks are free at once, so a full van can swap working ones for them.
+- **The plan** has the fewest failures, then the most collected, then the least moving, the depot's
+  included, and then the smallest `pick_up` at the depot.
+
+**The largest plan takes about 3 seconds:** 200 stops of 500 docks, each with 20 broken bicycles and
+3,000 reports, for a van of 200 with `collect=20`. Without `collect` it takes under a second. The
+search holds no database connection and runs on a thread of its own. With 16 of those plans asked for
+at once on four cores, the last came after 12 seconds, no report took over 30 ms, and the server
+used 650 MB. Reading the reports takes longer as they grow, up to half a second for one station.
 
 ## Routes
 Every route but `/healthz` takes a bearer token. A planner may call them all, and adds an account for
@@ -48,7 +90,7 @@ each dock system, mechanic, surveyor and driver.
 | `POST /vans/:id/moves` | driver, mechanic | `station_id` (null at a depot or workshop), `at`, and up to 1,000 bicycles' numbers in each of `picked_up` and `dropped_off` |
 | `GET /stations`, `/stations/:id` | any | `available`, `broken`, `free_docks` and `excess` |
 | `GET /targets`, `/stations/:id/target` | any | The `target`, and the failures at each starting level. Takes `?date=` |
-| `GET /vans/:id/plan` | any | Each stop's `pick_up`, `drop_off`, and the `load` after it. Takes `?date=`, and `?from=` a station part of the way along |
+| `GET /vans/:id/plan` | any | The `depot`, and each stop's `pick_up`, `drop_off`, `collect`, and the `load` after it. Takes `?depot=`, `?collect=`, `?date=`, and `?from=` a station part of the way along |
 | `GET /dock-advice` | planner | Every station, by the failures that `?extra_docks=` more (5 unless given) would save |
 | `GET /bicycles`, `/bicycles/:number` | any | Where each is. Takes `?station_id=`, `?van_id=` and `?is_broken=` |
 | `GET /vans`, `/vans/:id`, `/vans/:id/route`, `/stations/:id/turned-away`, `/calendar/:date` | any | What's on record |
@@ -93,9 +135,9 @@ replayed. **A fault that stays under the limit is replayed as demand.**
 
 ## What's proved, and what's only tested
 The proofs start from what the database returns: a station's docks and its counts of working and
-broken bicycles, a van's capacity and counts, its route, and the visits on the days to replay. Those
-that name a route end at the numbers in its reply, before the library writes them as JSON. The others
-are about one step, and that the routes use it is only tested.
+broken bicycles, a van's capacity and counts, its route, the broken bicycles' numbers, and the visits
+on the days to replay. Those that name a route end at the numbers in its reply, before the library
+writes them as JSON. The others are about one step, and that the routes use it is only tested.
 
 Proved, for every input:
 - **Stock** (`GET /stations` and `/stations/:id`). A broken bicycle takes a dock and is never
@@ -105,11 +147,17 @@ Proved, for every input:
   of that station's visits. No level that fits beside the broken bicycles has fewer than the target,
   and none with as few takes less moving.
 - **Plans** (`GET /vans/:id/plan`). The stops are the rest of the van's route, in order, with the
-  same targets. The load starts as what's on the van, and stays between zero and its capacity at
-  every stop. No stop picks up more than is available, drops off more than there are free docks for,
-  or needs a broken bicycle to be dropped off. Each stop saves at least as many failures as it moves
-  bicycles, so no station is worse off. No other plan that only moves stations toward their targets
-  leaves fewer failures, or as few with less moving.
+  same targets.
+  - The load starts as what's on the van, and stays between zero and its capacity. The depot takes
+    all the broken bicycles, and gives no more than it can spare.
+  - No stop picks up more than is available, drops off more than there are free docks for, counting
+    those that it frees, or needs a broken bicycle to be dropped off.
+  - A stop collects the lowest of its station's broken bicycles, and none where there's excess. The
+    plan collects no more in all than it was allowed.
+  - No station has more failures in the replay than if the van had passed by. No other plan that the
+    rules allow comes before it by failures, collected bicycles, moving and the depot's pickup.
+  - Once a station with no excess has the bicycles that its stop leaves, a replay of the same days
+    has exactly `failures_saved` fewer failures. That reporting the move gives it those is only tested.
 - **Days.** Given the entries that were read for a station, in order of time, and each day's start
   and end, a day with up to 10,000 between them gets all of those and no others. A day with more
   gets none, and just those days are listed as left out. Each target and each stop of a plan shows
@@ -134,7 +182,8 @@ Checked by the database at run time, whoever writes, and tested by sending it su
 
 Only tested:
 - Saving each report as it was sent, when they come late, twice or at once, and the SQL that counts
-  the bicycles at a station or on a van.
+  the bicycles at a station or on a van, and finds the broken ones.
+- Reading a plan's options, and that the same records and request give the same plan.
 - Where a day begins, even across a change of the clocks, which days are comparable, and the SQL
   that reads their rides and counts in order, and stops at a day's 10,001st.
 - That the reports of a day that's left out are kept, and move their bicycles.
@@ -144,11 +193,13 @@ Only tested:
   has to refuse everyone but planners until it's listed in src/access.tests.
 - That only planners can tell who has an account, that a token isn't stored or shown again, and
   that one which was ended or replaced stops working.
-- That the turns leave room for reports, and for other accounts' plans.
+- That the turns leave room for reports, and for other accounts' plans, and that the largest plan
+  doesn't hold up reports.
 
 test/city.py runs two copies of the built server, and compares their stock, targets, plans and advice
-with a separate model. It also replays the most that one station can have: 10,000 entries on each of
-28 days, at 500 docks.
+with a separate model. It drives a whole night's plan, and checks what each stop saved. It also
+replays the most that one station can have: 10,000 entries on each of 28 days, at 500 docks.
+test/largest_plan.py asks for the largest plan while a dock reports rides.
 
 With 2,000 stations and six million reports on four cores, a plan of 200 stops took half a second and
 the dock advice took six seconds, in under 100 MB. With a million reports, a batch of 1,000 rides
