@@ -76,7 +76,11 @@ The last report leaves the broken bicycle at the depot. If it stays aboard, the 
 3,000 reports, for a van of 200 with `collect=20`. Without `collect` it takes under a second. The
 search holds no database connection and runs on a thread of its own. With 16 of those plans asked for
 at once on four cores, the last came after 12 seconds, no report took over 30 ms, and the server
-used 650 MB. Reading the reports takes longer as they grow, up to half a second for one station.
+used 650 MB.
+
+Reading the reports takes longer as they grow, with or without these options. With 20 of the stations
+at 10,000 entries on all 28 days, that plan took 11 seconds. With 100 of them, a plan ran past the
+limit of two minutes, and got 504.
 
 ## Routes
 Every route but `/healthz` takes a bearer token. A planner may call them all, and adds an account for
