@@ -1,11 +1,11 @@
 # Notes
 
 ## Open questions
-SPEC.md is a short brief. These are the choices that it leaves open, and the answer for now.
+These are the choices that SPEC.md and the tickets leave open, and the answer for now.
 
-- **May a van borrow from a station that the replay knows nothing about?** Yes. A new station, or one
-  whose days are all left out, has no failures at any level. So a plan may empty it or fill it to
-  help another, though it may have real riders. Taking it off the route prevents that.
+- **Should anyone but a planner see who sent a count?** No. The ticket gives each count a `sent_by`,
+  but every role may read that list, and only planners may tell who has an account (rule 8). So the
+  others get the list without that field, even for their own counts. Showing it means changing rule 8.
 
 ## What must always hold
 1. A station's stock follows from the rides and van moves, in whatever order they're reported, and a
@@ -28,6 +28,8 @@ SPEC.md is a short brief. These are the choices that it leaves open, and the ans
 14. A plan keeps its promise. Once a stop at a station with no excess is carried out and reported,
     and nothing else has changed, its `failures_if_left` has fallen by exactly `failures_saved`.
 15. The largest plan (200 stops, a van of 200, `collect=20`) answers, and doesn't hold up reports.
+16. A count's `sent_by` is the account that last saved it, and no caller can name another.
+17. A plan never changes the working bicycles at a station that has no riders in its replay.
 
 ## Other rules
 **Stock**
@@ -67,12 +69,17 @@ SPEC.md is a short brief. These are the choices that it leaves open, and the ans
 - A second count for the same station, instant and need replaces the first, whoever sent it, so two
   surveyors' counts don't add up. To withdraw a count, send it again with 0 people. It's still
   an entry, so that doesn't bring back a day that's left out.
+- A replaced count takes its new sender, even with the same number of people. Ending or replacing a
+  token doesn't change a sender. A count from before senders were kept has none until it's replaced.
 
 **Vans and docks**
 - A station is on one route at most, and only once.
 - A plan starts from what's on the van now, and may end with bicycles aboard. Asking records nothing.
-- A plan may leave a station at any level that fits, even away from its target, so long as it has no
-  more failures than if the van had passed it by. A stop's `target` is the station's as it is now.
+- A plan may leave a station that has riders at any level that fits, even away from its target, so
+  long as it has no more failures than if the van had passed it by. A stop's `target` is the
+  station's as it is now.
+- A station whose `riders` is 0 for the plan's date gets no `pick_up` and no `drop_off`, but its
+  broken bicycles may be collected. One rider is enough to lend again, and a count of 0 people isn't.
 - With `?depot=N` the van first unloads all its broken bicycles. It may then pick up at most N working
   ones, or drop some off.
 - With `?collect=N`, from 0 to 20, it may collect N broken bicycles in all, besides those aboard. It
