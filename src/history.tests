@@ -102,15 +102,20 @@ fn drop_offs() -> List<Int> {
   [0, 1].map(i => reply.int_at("stops.{i}.drop_off"))
 }
 
+// A departure from Quay each second, on each of those days of February. A test's statement is
+// canceled after 20 s, so each day has its own.
+fn stuck_dock(first: Int, days: Size) -> List<Sql> {
+  List.filled_by(days, i => """
+    insert into movement (bicycle, at, kind, station_id)
+    select 100, make_timestamptz(2027, 2, {first + i}::int, 4, 0, 0, 'UTC') + n * interval '1 second',
+      'departure', 1
+    from generate_series(0, 86400 - 1) n
+    """)
+}
+
 test "five days of a stuck dock's departures don't draw the van away from real riders" {
   set_time_limit(5m)
-  stuck: Sql = """
-    insert into movement (bicycle, at, kind, station_id)
-    select 100, '2027-02-22T04:00Z'::timestamptz + n * interval '1 second', 'departure', 1
-    from generate_series(0, 5 * 86400 - 1) n
-    """
-
-  with_town([stuck], () => {
+  with_town(stuck_dock(first: 22, days: 5), () => {
     expect drop_offs() == [0, 4]
     expect target(quay).int_at("station.riders") == 0
   })
@@ -118,13 +123,7 @@ test "five days of a stuck dock's departures don't draw the van away from real r
 
 test "every replay answers after a dock has been stuck for 18 days" {
   set_time_limit(5m)
-  stuck: Sql = """
-    insert into movement (bicycle, at, kind, station_id)
-    select 100, '2027-02-11T04:00Z'::timestamptz + n * interval '1 second', 'departure', 1
-    from generate_series(0, 18 * 86400 - 1) n
-    """
-
-  with_town([stuck], () => {
+  with_town(stuck_dock(first: 11, days: 18), () => {
     replies = [target(quay), planner().get("/targets"), plan(), advice()]
     expect replies.map(reply => reply.status()) == [200, 200, 200, 200]
     [one, all, stops, ranking] = replies else panic("there are four")
