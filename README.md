@@ -7,7 +7,9 @@ docks would help most. NOTES.md has the rules and the open questions.
 
 ## Running it
 Build it with `stet build`, and give it an empty Postgres database (14 or later) in `DATABASE_URL`.
-It creates its own tables, and several copies may share them.
+It creates its own tables, and several copies may share them. When you upgrade from a build that has
+no `sent_by`, stop its copies first, since they'd replace a count and leave its sender as it was.
+Such a build won't start again on the upgraded database.
 
     export ADMIN_TOKEN=$(openssl rand -hex 16) CITY_TIME_ZONE=Europe/Paris
     tmp/main &
@@ -97,7 +99,8 @@ each dock system, mechanic, surveyor and driver.
 | `GET /vans/:id/plan` | any | The `depot`, and each stop's `pick_up`, `drop_off`, `collect`, and the `load` after it. Takes `?depot=`, `?collect=`, `?date=`, and `?from=` a station part of the way along |
 | `GET /dock-advice` | planner | Every station, by the failures that `?extra_docks=` more (5 unless given) would save |
 | `GET /bicycles`, `/bicycles/:number` | any | Where each is. Takes `?station_id=`, `?van_id=` and `?is_broken=` |
-| `GET /vans`, `/vans/:id`, `/vans/:id/route`, `/stations/:id/turned-away`, `/calendar/:date` | any | What's on record |
+| `GET /stations/:id/turned-away` | any | The counts, latest first. Only a planner also gets each one's `sent_by` |
+| `GET /vans`, `/vans/:id`, `/vans/:id/route`, `/calendar/:date` | any | What's on record |
 | `POST /stations`, `PATCH /stations/:id` | planner | `name`, and `docks` from 0 to 500 |
 | `POST /vans`, `PATCH /vans/:id` | planner | `name`, and `capacity` from 1 to 200 |
 | `PUT /vans/:id/route` | planner | `station_ids` in driving order, up to 200 |
@@ -131,6 +134,9 @@ replayed. **A fault that stays under the limit is replayed as demand.**
 ## When a plan looks wrong
 - **A driver who's still out after 05:00** passes `?date=` with today's date. Without it the plan is
   for tomorrow, which may be another kind of day.
+- **To ask about a count,** a planner finds it in `GET /stations/:id/turned-away`. Its `sent_by` has
+  the `id` and `name` of the account that last saved it, or is null if that was before senders were
+  kept. Other roles get the list without `sent_by`, since only planners may tell who has an account.
 - **To correct a report** that left a bicycle in the wrong place, send the right one with a later
   `at` than the mistake. One with the same `at` is recorded, but may lose.
 - **A bicycle that's on record at a station but isn't there** stays in the plans until it's reported

@@ -72,15 +72,16 @@ pub Crew is verbs.Caller<Text> {
   }
 }
 
-pub check Surveyor {}
+pub check Surveyor { pub readonly account_id: Int }
 
 pub Surveyor is verbs.Caller<Text> {
   checks = refused_roles([:surveyor])
   fn admit(take by: SignedIn<Text>, _: (), edit _tx: verbs.NoDatabase) -> Surveyor {
     claim succeeds == (by.role == Int(Role.surveyor) or by.role == Int(Role.planner))
+    claim if succeeds { by.id.to_int() == result.account_id }
 
     if not may_act_as(by.role, [:surveyor]) { fail error.forbidden() }
-    Surveyor {}
+    Surveyor { account_id: by.id.to_int() else panic("sign_in gives an account's number") }
   }
 }
 
@@ -168,7 +169,11 @@ pub type Counts {}
 Counts is tables.Shared { name = "turned_away" }
 
 pub fn counts() -> sql.Rows<Counts> { Counts.rows().read_only() }
-pub fn counts_for(_: Surveyor) -> sql.Writable<Counts, sql.Everyone> { Counts.rows() }
+
+// Anyone's count may be replaced, but only in the caller's own name.
+pub fn counts_for(surveyor: Surveyor) -> sql.Writable<Counts, sql.Everyone> {
+  Counts.rows().restrict_to("true", after_write: "sent_by = {surveyor.account_id}")
+}
 
 pub type Calendar {}
 Calendar is tables.Shared { name = "calendar" }

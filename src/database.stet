@@ -137,6 +137,11 @@ pub Migrations is db.Schema {
         alter table account add constraint admin_has_no_stored_token check (id <> 1 or token_hash is null)
         """,
     ).ignorable(),
+
+    // Earlier counts have no sender. An older build would replace a count and leave its sender as
+    // it was, so it must not start.
+    db.step("add_count_sender", "alter table turned_away add sent_by bigint references account")
+      .block_rollback(),
   ]
 }
 

@@ -31,10 +31,12 @@ pub fn with_token(name: Str, token: Str) -> TestClient {
 
 pub fn planner() -> TestClient { with_token("admin", admin_token) }
 
-pub fn hire(role: Role) -> TestClient {
-  body = json.object().put("name", role.name).put("role", role.name).finish()
+pub fn hire(role: Role) -> TestClient { hire_named(role.name, role) }
+
+pub fn hire_named(name: Str, role: Role) -> TestClient {
+  body = json.object().put("name", name).put("role", role.name).finish()
   id = planner().post("/accounts", body).int_at("id")
-  with_token(role.name, planner().post("/accounts/{id}/token", "").text_at("token"))
+  with_token(name, planner().post("/accounts/{id}/token", "").text_at("token"))
 }
 
 pub fn new_station(name: Str, docks: Int) -> Int {
