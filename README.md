@@ -65,6 +65,9 @@ The last report leaves the broken bicycle at the depot. If it stays aboard, the 
 
 - **Lending.** A plan may leave a station away from its target, so long as it has no more failures
   than if the van had passed by. So a stop may save nobody itself.
+- **A station whose `riders` is 0** for the plan's date, as when it's new or all its days are left
+  out, gets no `pick_up` and no `drop_off`. Its broken bicycles are still collected. **One rider in
+  the replay is enough for it to lend again.** A count of 0 people isn't a rider.
 - **`?depot=N`** says that the van is at the depot, which can spare N working bicycles (0 or more).
   All the broken ones come off, and the van picks up at most N, drops some off, or does neither.
   Without it, `depot` is null. `starting_load` is always what's on record now.

@@ -51,6 +51,9 @@ data TimedVisit is Row { at: Moment, wanted: Wanted, people: People }
 // one that's left out, so that it adds no riders and no failures.
 pub data History { days: List<Day>, left_out: List<Date> }
 
+// Everyone who came on the days that are replayed.
+pub fn History.riders(self) -> Int { @days.sum(day => day.sum(visit => Int(visit.people))) }
+
 // A station's visits on each of `past`, which is oldest first. They're the rides and the people who
 // were turned away. Van moves are left out, since no rider asked for those.
 pub fn visits(edit tx: Tx, station_id: Int, past: [PastDay]) -> History {

@@ -249,3 +249,14 @@ test "a day that's left out doesn't count toward what collecting saves" {
     expect reply.json_at("stops.0.days_left_out") == february([24])
   })
 }
+
+test "a station whose days are all left out lends nothing" {
+  with_town(() => {
+    _ = move_van(planner(), van, quay, "2027-03-01T08:30", dropped_off: [1, 2, 3, 4])
+    _ = depart(seconds_of(day_b, 10_001))
+    expect plan().int_at("stops.0.pick_up") == 0 and drop_offs() == [0, 0]
+
+    _ = depart(["{day_a}T07:00:00Z"])
+    expect plan().int_at("stops.0.pick_up") == 3 and drop_offs() == [0, 3]
+  })
+}

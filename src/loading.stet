@@ -3,7 +3,7 @@
 // A van can't always bring every station to its target, since it may run out of bicycles or of
 // space. Serving the stops as they come would spend the last bicycles where they matter little, so
 // this searches for the plan that leaves the fewest failures on the whole route. On the way it may
-// borrow a station's bicycles or docks, so long as the station doesn't miss them.
+// borrow a station's bicycles or docks, so long as its replay shows that it doesn't miss them.
 import server/http
 
 pub type Capacity = Int where 1 <= it <= 200
@@ -21,8 +21,9 @@ pub data Options { depot: Spare? = none, collect: Quota = 0 }
 pub Options is http.Query { null_is_none = false }
 
 // `failures[n]` has a station's failures at each level that fits once `n` of its broken bicycles
-// are gone. There's one for each number that may be collected there.
-pub data Stop { available: Size, failures: List<List<Int>> }
+// are gone. There's one for each number that may be collected there. With no riders in the replay
+// they're all zero, which says nothing of what the station needs.
+pub data Stop { available: Size, has_riders: Bool, failures: List<List<Int>> }
   where failures.size > 0 and available < failures[0].size
 
 // `load` is all that's aboard as the van leaves the stop.
@@ -47,9 +48,12 @@ spec fn failures_at(stop: Stop, choice: Choice) -> Int {
   if fits(stop, choice) { stop.failures[choice.collect][choice.level] } else { 0 }
 }
 
-// It leaves no more failures than if the van had passed by.
+// It leaves no more failures than if the van had passed by, and moves no working bicycle at a
+// station with no riders.
 spec fn is_allowed(stop: Stop, choice: Choice) -> Bool {
-  fits(stop, choice) and failures_at(stop, choice) <= stop.failures[0][stop.available]
+  fits(stop, choice)
+    and failures_at(stop, choice) <= stop.failures[0][stop.available]
+    and (stop.has_riders or choice.level == stop.available)
 }
 
 spec fn is_possible(stops: [Stop], choices: [Choice], aboard: Int, space: Int, quota: Int) -> Bool {
@@ -195,8 +199,8 @@ spec fn are_prices(prices: [List<Int?>], stop: Stop) -> Bool {
     prices[collect].size == stop.failures[collect].size and every level in 0..prices[collect].size {
       failures = stop.failures[collect][level]
       match prices[collect][level] {
-        none => failures > stop.failures[0][stop.available]
-        some(cost) => failures <= stop.failures[0][stop.available]
+        none => not is_allowed(stop, Choice { collect, level })
+        some(cost) => is_allowed(stop, Choice { collect, level })
           and cost
             == failures * failure_weight
               - collect * collected_weight
@@ -215,6 +219,7 @@ fn prices_at(stop: Stop) -> List<List<Int?>> {
 }
 
 fn price(stop: Stop, collect: Size, level: Size) -> Int? {
+  if not stop.has_riders and level != stop.available { return none }
   failures = stop.failures[collect][level]
   if failures > stop.failures[0][stop.available] { return none }
   failures * failure_weight - collect * collected_weight + (level - stop.available).abs()
@@ -410,6 +415,11 @@ pub fn plan(cargo: Cargo, options: Options, stops: [Stop]) -> Night {
     step.collect < failures.size
       and 0 <= level < failures[step.collect].size
       and failures[step.collect][level] <= failures[0][now]
+  }
+
+  // A station with no riders keeps the working bicycles that it has.
+  claim every i, step in result.steps {
+    stops[i].has_riders or (step.pick_up == 0 and step.drop_off == 0)
   }
 
   // No other plan that the rules allow is better.

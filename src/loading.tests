@@ -4,7 +4,8 @@ import ./replay
 // A station of ten docks, where the same crowd comes on each of some days.
 fn station(available: Size, wanted: Wanted, people: People, days: Size = 1) -> Stop {
   day: Day = [Visit { wanted, people }]
-  Stop { available, failures: [replay.failures_by_level(10, List.filled(days, day))] }
+  failures = replay.failures_by_level(10, List.filled(days, day))
+  Stop { available, has_riders: people > 0, failures: [failures] }
 }
 
 // Each stop's pickup, drop-off and load.
@@ -53,7 +54,8 @@ fn Drawn.stop(self) -> Stop {
   days: List<Day> = @days.map(day => day.map(((wanted, people)) => Visit { wanted, people }))
   failures =
     List.filled_by(@broken + 1, n => replay.failures_by_level(@available + @free + n, days))
-  Stop { available: @available, failures }
+  has_riders = days.any(day => day.any(visit => visit.people > 0))
+  Stop { available: @available, has_riders, failures }
 }
 
 // Tries every way to drive the route. Returns the fewest failures, then the least of the quota
@@ -72,6 +74,7 @@ fn try_everything(
       taken = stop.available - level
       leaving = load + taken + collect
       if left > stop.failures[0][stop.available] { continue }
+      if taken != 0 and not stop.has_riders { continue }
       if collect > quota or working + taken < 0 or leaving > capacity { continue }
       (failures, unused, moving) =
         try_everything(stops[1..], working + taken, leaving, capacity, quota - collect)
@@ -100,6 +103,7 @@ test "the plan is as good as trying everything" (
     (stop, now) = (stops[i], stops[i].available)
     left = stop.failures[step.collect][now - step.pick_up + step.drop_off]
     expect left <= stop.failures[0][now]  // No station is worse off for the van's visit.
+    expect stop.has_riders or (step.pick_up, step.drop_off) == (0, 0)
     failures += left
     unused -= step.collect
     moving += step.pick_up + step.drop_off

@@ -99,12 +99,14 @@ test "a station keeps the bicycles that it needs, even if they'd save more elsew
   })
 }
 
-test "a station lends its docks, so that a full van has space for the next" {
+test "a station lends its docks once it has a rider, so that a full van has space for the next" {
   with_town(capacity: 4, () => {
     put_aboard(numbered(21, 4))
     put_at(hill, numbered(1, 10))
     found_full(hill, 3)
+    expect stops() == [Stop { load: 4 }, Stop { load: 4 }]
 
+    found_full(quay, 1)
     expect stops()
       == [Stop { drop_off: 3, load: 1 }, Stop { pick_up: 3, load: 4, failures_saved: 3 }]
     expect plan().int_at("stops.0.target") == 0
@@ -112,6 +114,58 @@ test "a station lends its docks, so that a full van has space for the next" {
 
     expect depot("?from={hill}&depot=0") == Depot { drop_off: 3, load: 1 }
     expect stops("?from={hill}&depot=0") == [Stop { pick_up: 3, load: 4, failures_saved: 3 }]
+  })
+}
+
+// ## Stations with no riders
+
+test "a new station keeps its bicycles until it has a rider, and a count of nobody isn't one" {
+  with_town(() => {
+    put_at(quay, numbered(1, 6))
+    found_empty(hill, 8)
+    expect stops() == [Stop {}, Stop {}]
+    expect depot("?depot=20") == Depot { pick_up: 8, load: 8 }
+    expect stops("?depot=20") == [Stop { load: 8 }, Stop { drop_off: 8, failures_saved: 8 }]
+
+    before = (plan().body, plan("?depot=20").body)
+    found_empty(quay, 0)
+    expect (plan().body, plan("?depot=20").body) == before
+
+    found_empty(quay, 1)
+    expect stops() == [Stop { pick_up: 5, load: 5 }, Stop { drop_off: 5, failures_saved: 5 }]
+  })
+}
+
+test "only a rider on a day like the plan's lets a station lend" {
+  with_town(() => {
+    put_at(quay, numbered(1, 6))
+    found_empty(hill, 8, [day_a, "2027-02-27"])
+    found_empty(quay, 1, ["2027-02-27", "2027-01-29"])  // a Saturday, and a Friday too long ago
+
+    expect stops() == [Stop {}, Stop {}]
+    expect stops("?date=2027-03-06")
+      == [Stop { pick_up: 5, load: 5 }, Stop { drop_off: 5, failures_saved: 5 }]
+  })
+}
+
+test "a station with no riders still has its broken bicycles collected" {
+  with_town(() => {
+    put_at(quay, numbered(1, 6) + [31])
+    mark_broken([31])
+    found_empty(hill, 8)
+    expect stops("?collect=1") == [Stop { collect: [31], load: 1 }, Stop { load: 1 }]
+  })
+}
+
+test "a full van doesn't swap a working bicycle for a broken one where there are no riders" {
+  with_town(capacity: 2, () => {
+    put_aboard([1, 2])
+    put_at(quay, [31])
+    mark_broken([31])
+    expect stops("?collect=1") == [Stop { load: 2 }, Stop { load: 2 }]
+
+    expect depot("?collect=1&depot=0") == Depot { drop_off: 1, load: 1 }
+    expect stops("?collect=1&depot=0") == [Stop { collect: [31], load: 2 }, Stop { load: 2 }]
   })
 }
 

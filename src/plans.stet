@@ -177,6 +177,11 @@ fn plan_view(records: Records, options: Options) -> PlanView {
       and (stop.pick_up == 0 or stop.drop_off == 0)
   }
 
+  // A station with no riders in its replay keeps the working bicycles that it has.
+  claim every i, stop in result.stops {
+    ahead[i].stop.has_riders or (stop.pick_up == 0 and stop.drop_off == 0)
+  }
+
   // No station is worse off, each saves what its stop says, and no other plan does better.
   claim every i, stop in result.stops {
     failures = ahead[i].stop.failures
@@ -217,7 +222,7 @@ fn depot_view(unload: [Int], step: loading.Step) -> DepotView {
 }
 
 fn stop_view(ahead: Ahead, step: loading.Step) -> StopView {
-  Stop { available, failures } = ahead.stop
+  Stop { available, failures, .. } = ahead.stop
   left = available - step.pick_up + step.drop_off
   StopView {
     station_id: ahead.station.id,
@@ -233,11 +238,19 @@ fn stop_view(ahead: Ahead, step: loading.Step) -> StopView {
   }
 }
 
+// A count of 0 people isn't one.
+spec fn has_a_rider(days: [Day]) -> Bool {
+  any day in days {
+    any visit in day { visit.people > 0 }
+  }
+}
+
 // The target is that of the station as it is. Its days are replayed with each number of broken
 // bicycles that may be collected, whose docks are then free.
 spec fn is_replay_of(ahead: Ahead, days: [Day], quota: Int) -> Bool {
   room = ahead.station.unblocked_docks()
   replay.is_target(ahead.target, days, room, ahead.station.available())
+    and ahead.stop.has_riders == has_a_rider(days)
     and ahead.stop.failures.size == min(may_collect(ahead.station), quota) + 1
     and every n, by_level in ahead.stop.failures {
       every level, failures in by_level { failures == replay.failures_over(days, room + n, level) }
@@ -276,7 +289,7 @@ fn look_ahead(edit tx: Tx, station: Station, morning: Morning, quota: Quota) -> 
   Ahead {
     station,
     target: replay.outlook(stock, past.days).target,
-    stop: Stop { available: stock.available, failures },
+    stop: Stop { available: stock.available, has_riders: past.riders() > 0, failures },
     collectable: if most == 0 { [] } else { bicycles.broken_at(edit tx, station.id).sorted() },
     left_out: past.left_out,
   }

@@ -67,7 +67,7 @@ fn target_of(edit tx: Tx, station: Station, morning: Morning) -> Target {
     available: stock.available,
     broken: stock.broken,
     target: outlook.target,
-    riders: past.days.sum(day => day.sum(visit => Int(visit.people))),
+    riders: past.riders(),
     failures_if_left: outlook.failures[stock.available],
     failures_at_target: outlook.failures[outlook.target],
     failures_by_level: outlook.failures,

@@ -156,6 +156,9 @@ class City:
     def replayed(self, station, dates):
         return [self.changes(station, date) for date in dates if self.entries(station, date) <= MAX_ENTRIES]
 
+    def riders(self, station):
+        return sum(map(len, self.replayed(station, COMPARABLE)))
+
     def curve(self, station, dates, extra_docks=0):
         days, room = self.replayed(station, dates), self.stock(station, extra_docks)[1]
         return [failures(days, room, level) for level in range(room + 1)]
@@ -169,12 +172,14 @@ def report_a_month(city, rng):
         docks = 500 if number < 2 else rng.randrange(16)
         city.docks[call("POST", "/stations", {"name": f"S{number}", "docks": docks})["id"]] = docks
     ids = list(city.docks)
+    new = ids[9::10]  # Nobody has ridden to or from these.
+    ridden = [station for station in ids if station not in new]
 
     reports = []
     for _ in range(RIDES):
         bicycle, at = rng.randint(1, BICYCLES), some_time()
-        reports.append(city.ride(rng.choice(ids), bicycle, "departure", at))
-        reports.append(city.ride(rng.choice(ids), bicycle, "return", at + timedelta(minutes=9)))
+        reports.append(city.ride(rng.choice(ridden), bicycle, "departure", at))
+        reports.append(city.ride(rng.choice(ridden), bicycle, "return", at + timedelta(minutes=9)))
     distinct = len({json.dumps(report) for report in reports})
     assert distinct == len(reports)
     reports += rng.sample(reports, BATCH)
@@ -205,6 +210,13 @@ def report_a_month(city, rng):
         call("POST", *city.count(station, at, change, people))
 
     city.broken = set(rng.sample(range(1, BICYCLES + 1), 100))
+
+    # Each new station is stocked about half full, and one of those bicycles is broken.
+    for station in new:
+        bicycles = [10**6 * station + number for number in range(city.docks[station] // 2 + 1)]
+        call("POST", *city.move(vans[0], station, NOW - timedelta(hours=1), dropped_off=bicycles))
+        city.broken.add(bicycles[0])
+
     for bicycle in city.broken:
         call("PUT", f"/bicycles/{bicycle}/condition", {"is_broken": True})
 
@@ -264,7 +276,7 @@ def check_targets(city):
         best = min(range(len(curve)), key=lambda level: (curve[level], abs(level - available)))
         assert found["failures_by_level"] == curve, found
         assert (found["available"], found["target"]) == (available, best), found
-        assert found["riders"] == sum(map(len, city.replayed(station, COMPARABLE))), found
+        assert found["riders"] == city.riders(station), found
         assert found["days_left_out"] == city.left_out(station, COMPARABLE), found
         targets[station] = best, curve
     assert targets.keys() == city.docks.keys()
@@ -279,12 +291,12 @@ def least_cost(stops, working, space, spare, quota):
     """
     starts = [working] if spare is None else range(min(working + spare, space) + 1)
     costs = {(load, 0): (0, abs(load - working), max(load - working, 0)) for load in starts}
-    for available, curves in stops:
+    for available, riders, curves in stops:
         harmless = [
             (collect, available - level, left)
             for collect, curve in enumerate(curves)
             for level, left in enumerate(curve)
-            if left <= curves[0][available]
+            if left <= curves[0][available] and (riders > 0 or level == available)
         ]
         ways = defaultdict(list)
         for (load, collected), (refused, moved, loaded) in costs.items():
@@ -310,7 +322,7 @@ def check_plan(city, targets, van, capacity, route, spare=None, quota=0):
     for station in route:
         freed = range(1, len(city.collectable(station)[:quota]) + 1)
         curves = [targets[station][1], *(city.curve(station, COMPARABLE, docks) for docks in freed)]
-        expected.append((city.stock(station)[0], curves))
+        expected.append((city.stock(station)[0], city.riders(station), curves))
     least = least_cost(expected, working, capacity - (broken if spare is None else 0), spare, quota)
 
     refused = collected = moved = loaded = 0
@@ -322,11 +334,12 @@ def check_plan(city, targets, van, capacity, route, spare=None, quota=0):
         assert depot["pick_up"] <= spare and 0 <= depot["load"] == working <= capacity, depot
         moved, loaded = depot["pick_up"] + depot["drop_off"], depot["pick_up"]
 
-    for stop, (available, curves) in zip(plan["stops"], expected):
+    for stop, (available, riders, curves) in zip(plan["stops"], expected):
         station, collect = stop["station_id"], len(stop["collect"])
         left = available - stop["pick_up"] + stop["drop_off"]
         working, collected = working + available - left, collected + collect
         assert (stop["available"], stop["target"]) == (available, targets[station][0]), stop
+        assert riders > 0 or stop["pick_up"] == stop["drop_off"] == 0, stop
         assert stop["collect"] == city.collectable(station)[:collect], stop
         assert working >= 0 and stop["load"] == working + broken + collected <= capacity, stop
         assert 0 <= left <= city.stock(station)[1] + collect, stop
@@ -363,6 +376,7 @@ def drive(city, van, plan):
 
 def check_plans(city, targets):
     van, route = call("POST", "/vans", {"name": "Blue", "capacity": CAPACITY})["id"], list(city.docks)
+    assert any(city.riders(station) == 0 and city.collectable(station) for station in route)
     call("PUT", f"/vans/{van}/route", {"station_ids": route})
 
     # The largest move, of which all but 20 go back to the depot. Three of those are broken.

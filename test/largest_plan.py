@@ -2,7 +2,7 @@
 """Asks the built server for the largest plan, several times at once, while a dock reports rides.
 
 The van holds 200, and has 200 stops. Each has 500 docks, with 200 working bicycles and 20 broken
-ones, so the search has every choice at every stop.
+ones, and a rider who's never turned away, so the search has every choice at every stop.
 """
 import time
 from concurrent.futures import ThreadPoolExecutor
@@ -18,7 +18,7 @@ def broken_at(station):
 
 
 def build(city):
-    """Only the last stop has riders. It's short of docks, even if it's empty and has no broken one."""
+    """Only the last stop has failures. It's short of docks, even if it's empty and has no broken one."""
     van = call("POST", "/vans", {"name": "Blue", "capacity": CAPACITY})["id"]
     route = [call("POST", "/stations", {"name": f"S{number}", "docks": 500})["id"] for number in range(STATIONS)]
     call("PUT", f"/vans/{van}/route", {"station_ids": route})
@@ -27,8 +27,7 @@ def build(city):
         call("POST", *city.move(van, station, NOW - timedelta(hours=1), dropped_off=bicycles))
         for bicycle in broken_at(station):
             call("PUT", f"/bicycles/{bicycle}/condition", {"is_broken": True})
-
-    call("POST", *city.count(route[-1], start_of(COMPARABLE[-1]), 1, 600))
+        call("POST", *city.count(station, start_of(COMPARABLE[-1]), 1, 600 if station == route[-1] else 1))
     return van, route
 
 
