@@ -167,6 +167,8 @@ Proved, for every input:
     those that it frees, or needs a broken bicycle to be dropped off.
   - A stop collects the lowest of its station's broken bicycles, and none where there's excess. The
     plan collects no more in all than it was allowed.
+  - No stop picks up or drops off a working bicycle at a station where nobody came on the days
+    replayed. That its target then shows `riders` as 0 is only tested.
   - No station has more failures in the replay than if the van had passed by. No other plan that the
     rules allow comes before it by failures, collected bicycles, moving and the depot's pickup.
   - Once a station with no excess has the bicycles that its stop leaves, a replay of the same days
@@ -182,6 +184,8 @@ Proved, for every input:
 - **Turns.** No route reads a station's visits for a replay without taking a turn.
 - **Roles.** Given the caller's role, each of the checks for a dock, a mechanic, a van's crew and a
   surveyor admits exactly those roles and planners. No other role ranks as high as a planner.
+- **Senders** (`GET /stations/:id/turned-away`). Given whether the caller is a planner, every count
+  has `sent_by` if so, and none has it otherwise. Whom it names is only tested.
 
 The proofs are about replies that are given. That a valid request gets one, however many reports a
 station has, is only tested.
@@ -206,6 +210,8 @@ Only tested:
   has to refuse everyone but planners until it's listed in src/access.tests.
 - That only planners can tell who has an account, that a token isn't stored or shown again, and
   that one which was ended or replaced stops working.
+- That a count's `sent_by` is the account that last saved it, even when several send it at once, that
+  no caller can name another, and that an earlier count has null.
 - That the turns leave room for reports, and for other accounts' plans, and that the largest plan
   doesn't hold up reports.
 
