@@ -148,19 +148,20 @@ replayed. **A fault that stays under the limit is replayed as demand.**
 
 ## What's proved, and what's only tested
 The proofs start from what the database returns: a station's docks and its counts of working and
-broken bicycles, a van's capacity and counts, its route, the broken bicycles' numbers, and the visits
-on the days to replay. Those that name a route end at the numbers in its reply, before the library
-writes them as JSON. The others are about one step, and that the routes use it is only tested.
+broken bicycles, a van's capacity and counts, its route, the broken bicycles' numbers, and the rides
+and survey counts on the days to replay. Where a rule below names a request, it's proved of that
+request's reply, up to writing it as JSON. Each other rule is proved of one part of the code, and
+that requests use that part is only tested.
 
 Proved, for every input:
 - **Stock** (`GET /stations` and `/stations/:id`). A broken bicycle takes a dock and is never
   available. The available, broken and free docks add up to the station's docks, and any other
   bicycle on record there is shown as excess.
 - **Targets** (`GET /targets` and `/stations/:id/target`). The failures shown are those of a replay
-  of that station's visits. No level that fits beside the broken bicycles has fewer than the target,
+  of that station's riders. No level that fits beside the broken bicycles has fewer than the target,
   and none with as few takes less moving.
-- **Plans** (`GET /vans/:id/plan`). The stops are the rest of the van's route, in order, with the
-  same targets.
+- **Plans** (`GET /vans/:id/plan`). The stops are the rest of the van's route, in order, each with
+  its station's target.
   - The load starts as what's on the van, and stays between zero and its capacity. The depot takes
     all the broken bicycles, and gives no more than it can spare.
   - No stop picks up more than is available, drops off more than there are free docks for, counting
@@ -169,23 +170,28 @@ Proved, for every input:
     plan collects no more in all than it was allowed.
   - No stop picks up or drops off a working bicycle at a station where nobody came on the days
     replayed. That its target then shows `riders` as 0 is only tested.
-  - No station has more failures in the replay than if the van had passed by. No other plan that the
-    rules allow comes before it by failures, collected bicycles, moving and the depot's pickup.
-  - Once a station with no excess has the bicycles that its stop leaves, a replay of the same days
-    has exactly `failures_saved` fewer failures. That reporting the move gives it those is only tested.
-- **Days.** Given the entries that were read for a station, in order of time, and each day's start
-  and end, a day with up to 10,000 between them gets all of those and no others. A day with more
-  gets none, and just those days are listed as left out. Each target and each stop of a plan shows
-  the list from its own station's replay, and so does the advice for one station.
-- **Dock advice.** For one set of days, the comparison is of the best starting level now with the
-  best after the docks are added, beside the same broken bicycles. A station's saving is never
-  negative or more than its failures. The ranking puts the largest saving first, then goes by id,
-  and drops no station.
-- **Turns.** No route reads a station's visits for a replay without taking a turn.
-- **Roles.** Given the caller's role, each of the checks for a dock, a mechanic, a van's crew and a
-  surveyor admits exactly those roles and planners. No other role ranks as high as a planner.
-- **Senders** (`GET /stations/:id/turned-away`). Given whether the caller is a planner, every count
-  has `sent_by` if so, and none has it otherwise. Whom it names is only tested.
+  - No station has more failures in the replay than if the van had passed by.
+  - Of the plans that keep to these rules, it has the fewest failures, then the most collected, then
+    the least moving, and then the smallest pickup at the depot.
+  - Once a station has the bicycles that its stop leaves, a replay of the same days has exactly
+    `failures_saved` fewer failures. That reporting the move gives it those is only tested.
+  - **Those last three take a station with excess to be just full.** On record, its extra bicycles
+    refill the docks that the van empties, so its stop may save fewer than it says, or nobody.
+- **Days.** Given a station's entries in order of time, a day with up to 10,000 is replayed with all
+  of its own and no others. A day with more is left out, and only such days are listed as left out.
+  A target, a stop and a station in the dock advice each show their own station's list.
+- **Dock advice.** It compares the best starting level now with the best after the docks are added,
+  beside the same broken bicycles. That it does so on the right days, and adds up both kinds of day,
+  is only tested. A station's saving is never negative or more than its failures. The ranking puts
+  the largest saving first, then goes by id, and drops no station.
+- **Turns.** Every replay asks for a turn before it reads a station's riders. That turns limit how
+  many run at once is only tested.
+- **Roles.** The checks for a dock, a mechanic and a surveyor each admit exactly that role and
+  planners. The check for a van's moves admits exactly drivers, mechanics and planners. No other role
+  ranks as high as a planner.
+- **Senders** (`GET /stations/:id/turned-away`). A caller who's signed in as a planner gets `sent_by`
+  on every count, and nobody else gets it on any. Which counts are listed, and whom `sent_by` names,
+  are only tested.
 
 The proofs are about replies that are given. That a valid request gets one, however many reports a
 station has, is only tested.
@@ -204,12 +210,12 @@ Only tested:
 - Where a day begins, even across a change of the clocks, which days are comparable, and the SQL
   that reads their rides and counts in order, and stops at a day's 10,001st.
 - That the reports of a day that's left out are kept, and move their bicycles.
-- Adding up the dock advice over the two kinds of day, the `riders` and `morning` in a reply, and
-  the replies of the other routes.
+- The `riders` and `morning` in a reply, and the replies of the other routes.
 - Signing in, and who may call each route. The test takes its routes from the server, so a new one
   has to refuse everyone but planners until it's listed in src/access.tests.
 - That only planners can tell who has an account, that a token isn't stored or shown again, and
-  that one which was ended or replaced stops working.
+  that one which was ended or replaced stops working for new requests. A request that had already
+  begun can still be saved, which is a bug (REVIEWS.md).
 - That a count's `sent_by` is the account that last saved it, even when several send it at once, that
   no caller can name another, and that an earlier count has null.
 - That the turns leave room for reports, and for other accounts' plans, and that the largest plan
