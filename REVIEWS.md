@@ -66,3 +66,62 @@ README.md or NOTES.md allows each of these, but they could hurt a user. I saw ea
   for 300,000 reports had each batch saved within 50 ms, and its station's target took 20 ms.
 
 I didn't try a change of the clocks or the upgrade from an older build, which have tests.
+
+## 2027-01-09, at 8806431
+A second look, at what the review above didn't try. I found no new bug. The code hasn't changed
+since, so the one above is still open.
+
+**For whoever fixes that one:** a replay that's waiting for its turn also outlasts its token. Pat
+queued 24 large plans and then the dock advice, and a planner ended Pat's token and got 204. Eighteen
+seconds later Pat got the advice, with a station that was added ten seconds after the 204. Half of
+the plans were answered too, and the rest got 401. Nothing is written this way.
+
+### For the owner to decide
+README.md and NOTES.md allow each of these, but they could hurt a user. I saw each one.
+
+- **One false bicycle keeps the van from a station that broken ones have filled.** Quay has 10 docks
+  and 10 broken bicycles, and a working one is on record there by mistake. With
+  `?depot=20&collect=20` the plan does nothing at Quay, since it shows excess and nothing is
+  available, and the stop doesn't say why. Once the false one is reported at the depot, the plan
+  collects all ten. Should it collect where the broken ones alone fit?
+- **A closed station keeps its bicycles, and may head the dock advice.** A station can't be removed,
+  so I set Quay's `docks` to 0. Its 6 working bicycles and its broken one became excess, and the plan
+  fetched none, though 8 people found Hill empty. The advice ranked Quay first, and showed `broken` 0.
+- **Days that are left out send the van elsewhere.** Five people found Quay empty on all 8 rest days,
+  and five found Hill empty on 4 of them, so a van's 5 bicycles went to Quay. After Quay's dock stuck
+  on 5 of those days, they all went to Hill. `days_left_out` says so, but Quay's 3 days are weighed
+  against Hill's 8. Should a plan go by failures per day replayed?
+- **Two van moves with one `at` leave a bicycle on the van.** A driver reports a broken bicycle's
+  pickup at Quay and its drop-off at the depot with the same time, as when entering a night's work at
+  its end. Both get `recorded` 1, but it stays aboard. Once it's repaired, the plan has the empty van
+  drop it off at Hill.
+- **A misspelled or empty option is ignored.** `?form=2` and `?from=` give the whole route's plan, so
+  a driver at Hill with 1 aboard reads `drop_off` 3. `?colect=2` is ignored too, and
+  `GET /bicycles?station=2` lists other stations' bicycles. A misspelled field in a body gets 400.
+- **`/healthz` answers 200 while the database can't be reached,** and other requests get 503. So a
+  load balancer would keep sending reports to a copy that's cut off.
+
+### What else I tried
+- **Upgrades** from the first finished build (3afb313) and the last without `sent_by` (6517d67), with
+  three new copies starting at once. Stock, targets, advice, tokens and keys carried over, and the
+  admin's second token ended. An old count had no sender until it was replaced, and neither old build
+  would start again. A `pg_dump` and restore also gave the same replies.
+- **Changes of the clocks.** When each day begins, for two years in all 598 zones, agrees with
+  Python's reading of the same zone data. In a scene that ran through the spring change in Paris, the
+  default date and the days replayed moved on at 05:00. The zone data is built in, so a change in the
+  law needs a new build.
+- **A failing database.** I cut its connections about 1,400 times, at commits too, while batches,
+  accounts and vans were sent and retried with keys. Each was saved once, and each plan that was
+  given matched the one with no faults.
+- **Callers at once.** Batches of 1,000, van moves, marks, counts and planners' changes were all saved
+  amid up to 140 single reports a second. Six vans racing for the same stations, and two stations for
+  one name, lost no change. A batch that took 40 s to upload was saved.
+- **Replays under strain,** on four cores and on one, and with 512 MB: an account that kept asking for
+  the largest plan and hanging up, and 18 replays at once of six stations at 10,000 entries a day.
+  Others got their plans, and no report took over 0.2 s. Behind twelve drivers' largest plans, a
+  small one waited 13 s on four cores.
+- **Lopsided tables.** 600,000 reports into a new database, and a dock stuck for a million, with one
+  bicycle and with a new one each time. No batch took over 0.2 s, and no read over 1.5 s.
+- Counts at a microsecond, a leap second and the year 0, paged and then replaced by the `at` that was
+  listed. Odd `PATCH` bodies and values of `ADMIN_TOKEN`. A dock's token was in neither the log nor
+  the dump.
