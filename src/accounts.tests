@@ -1,8 +1,8 @@
 import keys
-import server/scenarios { anonymous }
+import server/scenarios { anonymous, wait }
 import server/test_db
 import server/two_worlds
-import ./scenes { admin_token, hire, planner, with_server, with_token }
+import ./scenes { admin_token, hire, hold, new_token, planner, with_server, with_token }
 
 with scenarios, Keys, keys.KeyChecks = scenes.server_keys()
 
@@ -52,6 +52,40 @@ test "a planner isn't told that the admin's token has ended while it still works
   with_server(() => {
     expect hire(:planner).delete("/accounts/1/token").status() == 409
     expect planner().get("/accounts").status() == 200
+  })
+}
+
+test "a token that's ended while its request is held back doesn't get itself a new one" {
+  with_server(() => {
+    _ = hire(:planner)
+    held = hold(new_token(2), "POST /accounts/2/token", `{}`, () => {
+      expect planner().delete("/accounts/2/token").status() == 204
+      wait(1s)
+    })
+
+    expect held.status() == 401
+    expect test_db.rows("select id from account where token_hash is not null").is_empty()
+  })
+}
+
+test "a token that's replaced while its request is held back doesn't end the new one" {
+  with_server(() => {
+    _ = hire(:planner)
+    var given = ""
+    held = hold(new_token(2), "POST /accounts/2/token", `{}`, () => given = new_token(2))
+    expect held.status() == 401
+    expect with_token("holder", given).get("/accounts").status() == 200
+  })
+}
+
+test "a planner can replace their own token, and end it" {
+  with_server(() => {
+    replaced = hire(:planner).post("/accounts/2/token", "")
+    expect replaced.status() == 201
+
+    holder = with_token("holder", replaced.text_at("token"))
+    expect holder.delete("/accounts/2/token").status() == 204
+    expect holder.get("/accounts").status() == 401
   })
 }
 

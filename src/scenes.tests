@@ -3,7 +3,7 @@
 import json
 import keys { FakeKeys }
 import server/db { Schema }
-import server/scenarios { Reply, TestClient, as_user }
+import server/scenarios { Reply, TestClient, as_user, connect_to, write }
 import server/test_db
 import ./access { Role }
 import ./database
@@ -35,8 +35,27 @@ pub fn hire(role: Role) -> TestClient { hire_named(role.name, role) }
 
 pub fn hire_named(name: Str, role: Role) -> TestClient {
   body = json.object().put("name", name).put("role", role.name).finish()
-  id = planner().post("/accounts", body).int_at("id")
-  with_token(name, planner().post("/accounts/{id}/token", "").text_at("token"))
+  with_token(name, new_token(planner().post("/accounts", body).int_at("id")))
+}
+
+pub fn new_token(account: Int) -> Text {
+  planner().post("/accounts/{account}/token", "").text_at("token")
+}
+
+// Sends a request's headers, and holds back its body until `meanwhile` has run.
+pub fn hold(token: Str, route: Str, body: Str, meanwhile: fn()) -> Reply {
+  headers = [
+    "{route} HTTP/1.1",
+    "host: 127.0.0.1",
+    "authorization: Bearer {token}",
+    "content-type: application/json",
+    "content-length: {body.size}",
+  ]
+
+  connect_to("held", scenarios.port)
+  expect write("held", headers.join("\r\n") + "\r\n\r\n", 100ms)[0].end is :gave_up
+  meanwhile()
+  write("held", body, 1s)[0]
 }
 
 pub fn new_station(name: Str, docks: Int) -> Int {

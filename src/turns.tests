@@ -100,3 +100,21 @@ test "a ride is recorded while every driver asks for a plan" {
     expect reply.status() == 200
   })
 }
+
+test "dock advice that's waiting for its turn is refused once its token is ended" {
+  with_city(() => {
+    leaver = hire(:planner)
+    set_peer("sql", :slow(20ms))
+
+    // The first two take about a second, and may finish.
+    (replies, _) = tasks.all(
+      () => tasks.map_index(3, _ => leaver.get("/dock-advice")),
+      () => {
+        wait(300ms)
+        expect planner().delete("/accounts/2/token").status() == 204
+      },
+    )
+
+    expect replies.map(reply => reply.status()).sorted() == [200, 200, 401]
+  })
+}
