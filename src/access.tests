@@ -1,11 +1,12 @@
 import keys
+import tasks
 import server/access_test { Customer }
 import server/request_search
-import server/scenarios { anonymous }
+import server/scenarios { anonymous, fill_in_path, served_routes, set_peer, wait }
 import server/test_db
 import ./scenes {
-  assign_route, count_turned_away, hire, mark, move_van, new_station, new_van, planner,
-  report_rides, ride, with_server,
+  assign_route, count_turned_away, hire, hold, mark, move_van, new_station, new_token, new_van,
+  planner, report_rides, ride, with_server, with_token,
 }
 
 with scenarios, Keys, keys.KeyChecks = scenes.server_keys()
@@ -73,6 +74,98 @@ test "each route is open to the roles whose job it is, and to nobody else" {
     }
   })
 }
+
+// So the tests that go through those cases can't miss a new route.
+test "every route has a case" {
+  with_server(() => {
+    listed = every_route().map(case => case.route)
+    for (method, pattern) in served_routes() {
+      paths = fill_in_path(pattern, ["1", "2", "2027-03-02"])
+      expect pattern == "/healthz" or paths.any(path => listed.has("{method} {path}"))
+    }
+  })
+}
+
+// ## Ended tokens
+
+// Account 2 sends nothing, and account 3 is about to lose its token.
+fn add_leaver(role: Role) {
+  _ = (new_station("Quay", 5), new_van("Blue", 5), hire(:dock), hire(role))
+}
+
+fn take_token_away(is_replacing: Bool) {
+  if is_replacing {
+    _ = new_token(3)
+  } else {
+    expect planner().delete("/accounts/3/token").status() == 204
+  }
+}
+
+// The library signs a caller in again if a request has waited for 3 s.
+test "no route takes a token that was ended or replaced after the request began" {
+  (is_replacing, pause) = (each(false, true), each(1s, 5s))
+  role = each(Role.all)
+  with_server(() => {
+    add_leaver(role)
+    for case in every_route().filter(case => role is :planner or case.allowed.has(role)) {
+      var rows = test_db.read_rows()
+      held = hold(new_token(3), case.route, "{case.body} ", () => {
+        take_token_away(is_replacing)
+        rows = test_db.read_rows()
+        wait(pause)
+      })
+
+      expect (case.route, held.status()) == (case.route, 401)
+      expect test_db.read_rows() == rows
+    }
+  })
+}
+
+test "a request that's sent again under its key gets no reply once its token is ended" {
+  with_server(() => {
+    add_leaver(:planner)
+    (token, body) = (new_token(3), `{"name":"Red","capacity":5}`)
+    key = "idempotency-key: the-same-each-time"
+    expect hold(token, "POST /vans", body, [key], () => {}).status() == 201
+    expect hold(token, "POST /vans", body, [key], () => take_token_away(false)).status() == 401
+  })
+}
+
+type Milliseconds = Int where 0 <= it <= 150
+
+// Each call to the database takes 10 ms, so the token ends at any point in the write.
+test "a write is saved before a planner is told that its token has ended, or not at all" (
+  write_at: Milliseconds,
+  end_at: Milliseconds,
+  is_replacing: Bool,
+  choice: u8,
+) {
+  set_time_limit(5m)
+  writes = every_route().filter(case => not case.route.starts_with("GET"))
+  case = writes[Int(choice) % writes.size]
+  (method, path) = case.route.cut(' ')
+  with_server(() => {
+    add_leaver(:planner)
+    leaver = with_token("leaver", new_token(3))
+    set_peer("sql", :slow(10ms))
+    (reply, rows_when_told) = tasks.all(
+      () => {
+        wait(Duration.from_ms(write_at))
+        leaver.call(method, path else panic("each route has a path"), case.body)
+      },
+      () => {
+        wait(Duration.from_ms(end_at))
+        take_token_away(is_replacing)
+        test_db.read_rows()
+      },
+    )
+
+    expect reply.status() <= 204 or reply.status() == 401
+    expect test_db.read_rows() == rows_when_told
+  })
+}
+
+// ## Other jobs
 
 // What everyone who works here may read.
 const open_reads: List<Text> = [

@@ -43,8 +43,14 @@ pub fn new_token(account: Int) -> Text {
 }
 
 // Sends a request's headers, and holds back its body until `meanwhile` has run.
-pub fn hold(token: Str, route: Str, body: Str, meanwhile: fn()) -> Reply {
-  headers = [
+pub fn hold(
+  token: Str,
+  route: Str,
+  body: Str,
+  extra_headers: [Str] = [],
+  meanwhile: fn(),
+) -> Reply {
+  var headers: List<Text> = [
     "{route} HTTP/1.1",
     "host: 127.0.0.1",
     "authorization: Bearer {token}",
@@ -52,6 +58,7 @@ pub fn hold(token: Str, route: Str, body: Str, meanwhile: fn()) -> Reply {
     "content-length: {body.size}",
   ]
 
+  for header in extra_headers { headers.push(header) }
   connect_to("held", scenarios.port)
   expect write("held", headers.join("\r\n") + "\r\n\r\n", 100ms)[0].end is :gave_up
   meanwhile()

@@ -8,7 +8,7 @@ import server/scenarios { set_peer, wait }
 import server/test_db
 import ./database
 import ./main
-import ./scenes { count_turned_away, hire, mark, move_van, planner, report_rides, ride }
+import ./scenes { count_turned_away, hire, mark, move_van, new_token, planner, report_rides, ride }
 
 with scenarios, Keys, keys.KeyChecks = scenes.server_keys()
 
@@ -45,8 +45,10 @@ test "a ride is recorded while planners wait for the dock advice" {
   })
 }
 
+const replays: [Str] = ["/dock-advice", "/targets", "/stations/1/target", "/vans/1/plan"]
+
 test "however many replays one account asks for, everyone else can do their job" {
-  path = each("/dock-advice", "/targets", "/stations/1/target", "/vans/1/plan")
+  path = each(replays)
   with_city(() => {
     (dock, mechanic, surveyor, driver) =
       (hire(:dock), hire(:mechanic), hire(:surveyor), hire(:driver))
@@ -116,5 +118,48 @@ test "dock advice that's waiting for its turn is refused once its token is ended
     )
 
     expect replies.map(reply => reply.status()).sorted() == [200, 200, 401]
+  })
+}
+
+test "no replay starts once its token is ended or replaced" {
+  (path, is_replacing) = (each(replays), each(false, true))
+  with_city(() => {
+    leaver = hire(:planner)
+    set_peer("sql", :slow(20ms))
+    (_, waiting, _) = tasks.all(
+      () => tasks.map_index(2, _ => leaver.get("/dock-advice")),
+      () => {
+        wait(200ms)
+        leaver.get(path)
+      },
+      () => {
+        wait(400ms)
+        if is_replacing { _ = new_token(2) } else { _ = planner().delete("/accounts/2/token") }
+      },
+    )
+
+    expect waiting.status() == 401
+  })
+}
+
+test "a replay whose token ends just before it gives up waiting isn't told to ask again" {
+  with_city(() => {
+    (leaver, others) = (hire(:planner), List.filled_by(3, _ => hire(:planner)))
+    set_peer("sql", :slow(2s))
+
+    // Other accounts have all six turns, for about 90 s.
+    (_, waiting, _) = tasks.all(
+      () => tasks.map_index(6, i => others[i / 2].with_timeout(3m).get("/dock-advice")),
+      () => {
+        wait(20s)
+        leaver.with_timeout(3m).get("/dock-advice")
+      },
+      () => {
+        wait(70s)
+        expect planner().delete("/accounts/2/token").status() == 204
+      },
+    )
+
+    expect waiting.status() == 401
   })
 }
