@@ -20,7 +20,9 @@ These are the choices that SPEC.md and the tickets leave open, and the answer fo
    away fewer riders.
 8. Only planners can tell who has an account. A token is shown once, and is never stored.
 9. However many replays one account asks for, reports are still saved and others get their plans.
-10. Once a planner is told that a token is ended or replaced, it no longer works.
+10. Once a planner is told that a token is ended or replaced, nothing more is saved with it, and no
+    replay starts for it. A request with it gets 401, however early it began, though a read that's
+    already under way may finish.
 11. However many reports and counts one station has, targets, plans and the dock advice still answer.
 12. A day is left out only when that station has over 10,000 entries in it, and the reply always
     says so.
@@ -32,6 +34,11 @@ These are the choices that SPEC.md and the tickets leave open, and the answer fo
 17. A plan never changes the working bicycles at a station that has no riders in its replay.
 
 ## Other rules
+**Tokens**
+- Ending or replacing a token waits for the writes that it's in the middle of, and those are saved.
+- A request that's sent again under its idempotency key gets 401 once its token has ended, even if
+  the first one was saved.
+
 **Stock**
 - A bicycle is wherever its latest report, by `at`, leaves it. Between reports at the same instant,
   one that docks it wins, then one that loads it on a van, and then the higher id.

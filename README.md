@@ -115,6 +115,10 @@ Times are RFC 3339. Failures are totals over all the days replayed. A list gives
 and a `next` to pass as `?after=`. A write may carry an `Idempotency-Key` header. A refusal is JSON
 with an `error`.
 
+Once a planner is told that a token is ended or replaced, a request with it saves nothing more and
+gets 401, on any copy and however early it began. That includes a replay that's waiting for its
+turn. A read that's already under way may finish.
+
 Targets, plans and the dock advice take turns: each copy replays six at once, and two for any one
 account. One that has waited a minute gets 503 with the code `busy`. That leaves most of the 16
 database connections for reports, so don't lower `SQL_POOL`.
@@ -185,10 +189,11 @@ Proved, for every input:
   is only tested. A station's saving is never negative or more than its failures. The ranking puts
   the largest saving first, then goes by id, and drops no station.
 - **Turns.** Every replay asks for a turn before it reads a station's riders. That turns limit how
-  many run at once is only tested.
+  many run at once is only tested. It also checks its caller's token first, in the snapshot that it
+  reads. That the check refuses an ended token is only tested.
 - **Roles.** The checks for a dock, a mechanic and a surveyor each admit exactly that role and
-  planners. The check for a van's moves admits exactly drivers, mechanics and planners. No other role
-  ranks as high as a planner.
+  planners, so long as their token still works. The check for a van's moves does so for drivers,
+  mechanics and planners. No other role ranks as high as a planner.
 - **Senders** (`GET /stations/:id/turned-away`). A caller who's signed in as a planner gets `sent_by`
   on every count, and nobody else gets it on any. Which counts are listed, and whom `sent_by` names,
   are only tested.
@@ -213,9 +218,9 @@ Only tested:
 - The `riders` and `morning` in a reply, and the replies of the other routes.
 - Signing in, and who may call each route. The test takes its routes from the server, so a new one
   has to refuse everyone but planners until it's listed in src/access.tests.
-- That only planners can tell who has an account, that a token isn't stored or shown again, and
-  that one which was ended or replaced stops working for new requests. A request that had already
-  begun can still be saved, which is a bug (REVIEWS.md).
+- That only planners can tell who has an account, and that a token isn't stored or shown again.
+- That a token which was ended or replaced saves nothing more, and gets 401. Every route is tried with
+  its body held back, writes as they race with the token's end, and replays as they wait for a turn.
 - That a count's `sent_by` is the account that last saved it, even when several send it at once, that
   no caller can name another, and that an earlier count has null.
 - That the turns leave room for reports, and for other accounts' plans, and that the largest plan
@@ -224,7 +229,8 @@ Only tested:
 test/city.py runs two copies of the built server, and compares their stock, targets, plans and advice
 with a separate model. It drives a whole night's plan, and checks what each stop saved. It also
 replays the most that one station can have: 10,000 entries on each of 28 days, at 500 docks.
-test/largest_plan.py asks for the largest plan while a dock reports rides.
+test/largest_plan.py asks for the largest plan while a dock reports rides. test/ended_tokens.py ends
+tokens through one copy while their requests are under way at another.
 
 With 2,000 stations and six million reports on four cores, a plan of 200 stops took half a second and
 the dock advice took six seconds, in under 100 MB. With a million reports, a batch of 1,000 rides

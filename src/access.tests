@@ -2,7 +2,9 @@ import keys
 import tasks
 import server/access_test { Customer }
 import server/request_search
-import server/scenarios { anonymous, fill_in_path, served_routes, set_peer, wait }
+import server/scenarios {
+  Reply, TestClient, anonymous, fill_in_path, served_routes, set_peer, wait,
+}
 import server/test_db
 import ./scenes {
   assign_route, count_turned_away, hire, hold, mark, move_van, new_station, new_token, new_van,
@@ -88,6 +90,10 @@ test "every route has a case" {
 
 // ## Ended tokens
 
+fn every_write() -> List<Case> {
+  every_route().filter(case => not case.route.starts_with("GET"))
+}
+
 // Account 2 sends nothing, and account 3 is about to lose its token.
 fn add_leaver(role: Role) {
   _ = (new_station("Quay", 5), new_van("Blue", 5), hire(:dock), hire(role))
@@ -124,16 +130,51 @@ test "no route takes a token that was ended or replaced after the request began"
 test "a request that's sent again under its key gets no reply once its token is ended" {
   with_server(() => {
     add_leaver(:planner)
-    (token, body) = (new_token(3), `{"name":"Red","capacity":5}`)
-    key = "idempotency-key: the-same-each-time"
-    expect hold(token, "POST /vans", body, [key], () => {}).status() == 201
-    expect hold(token, "POST /vans", body, [key], () => take_token_away(false)).status() == 401
+    for i, case in every_write() {
+      (token, body, key) = (new_token(3), "{case.body} ", "idempotency-key: the-key-of-case-{i}")
+      first = hold(token, case.route, body, [key], () => {})
+      expect first.status() <= 204
+      expect hold(token, case.route, body, [key], () => take_token_away(false)).status() == 401
+    }
   })
+}
+
+// Unlike `test_db.read_rows`, this can be called while a request is under way.
+fn all_tables() -> List<List<Text?>> {
+  test_db.rows("""
+    select query_to_xml(format('select t::text from %I t order by 1', tablename), true, true, '')::text
+    from pg_tables where schemaname = 'public' and tablename !~ '^st_' order by tablename
+    """)
+}
+
+// Each call to the database takes 10 ms, so that the token can end at any point in the write.
+fn race_with_end(
+  write_at: Duration,
+  end_at: Duration,
+  is_replacing: Bool,
+  write: fn(TestClient) -> Reply,
+) {
+  leaver = with_token("leaver", new_token(3))
+  set_peer("sql", :slow(10ms))
+  (reply, rows_when_told) = tasks.all(
+    () => {
+      wait(write_at)
+      write(leaver)
+    },
+    () => {
+      wait(end_at)
+      take_token_away(is_replacing)
+      set_peer("sql", :ok)  // so that reading the rows takes no time
+      all_tables()
+    },
+  )
+
+  expect reply.status() <= 204 or reply.status() == 401
+  expect all_tables() == rows_when_told
 }
 
 type Milliseconds = Int where 0 <= it <= 150
 
-// Each call to the database takes 10 ms, so the token ends at any point in the write.
 test "a write is saved before a planner is told that its token has ended, or not at all" (
   write_at: Milliseconds,
   end_at: Milliseconds,
@@ -141,27 +182,28 @@ test "a write is saved before a planner is told that its token has ended, or not
   choice: u8,
 ) {
   set_time_limit(5m)
-  writes = every_route().filter(case => not case.route.starts_with("GET"))
+  writes = every_write()
   case = writes[Int(choice) % writes.size]
   (method, path) = case.route.cut(' ')
   with_server(() => {
     add_leaver(:planner)
-    leaver = with_token("leaver", new_token(3))
-    set_peer("sql", :slow(10ms))
-    (reply, rows_when_told) = tasks.all(
-      () => {
-        wait(Duration.from_ms(write_at))
-        leaver.call(method, path else panic("each route has a path"), case.body)
-      },
-      () => {
-        wait(Duration.from_ms(end_at))
-        take_token_away(is_replacing)
-        test_db.read_rows()
-      },
-    )
+    race_with_end(Duration.from_ms(write_at), Duration.from_ms(end_at), is_replacing, leaver => {
+      leaver.call(method, path else panic("each route has a path"), case.body)
+    })
+  })
+}
 
-    expect reply.status() <= 204 or reply.status() == 401
-    expect test_db.read_rows() == rows_when_told
+test "no ride is saved after its token has ended, at whichever of its steps that happens" {
+  is_replacing = each(false, true)
+  with_server(() => {
+    add_leaver(:dock)
+    for step in 1..=30 {
+      race_with_end(50ms, 5ms * step, is_replacing, dock => {
+        report_rides(dock, [ride(1, step, "return", "2027-03-01T08:00")])
+      })
+    }
+
+    expect 0 < test_db.rows("select bicycle from movement").size < 30
   })
 }
 

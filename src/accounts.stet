@@ -4,13 +4,13 @@ import json { Json }
 import sql { Row }
 import server/auth
 import server/db { Page, Tx }
-import server/http { Created }
+import server/http { Created, Staff }
 import server/row
 import server/verbs { Verbs }
-import ./access { Planner, Role }
+import ./access { Bearer, Planner, Role }
 import ./database { Paging }
 
-pub fn add_routes(edit router: http.Router<Text>) {
+pub fn add_routes(edit router: http.Router<Bearer>) {
   router.read("GET /accounts", list_accounts)
   router.change("POST /accounts", add_account)
   router.change("DELETE /accounts/:id/token", end_token)
@@ -21,8 +21,8 @@ pub fn add_routes(edit router: http.Router<Text>) {
 
 data Account is Json, Row { id: Int, name: Text, role: Role }
 
-fn list_accounts(planner: Planner, paging: Paging) -> Page<Account> {
-  db.page<Account>(access.accounts_for(planner), "id", paging.page())
+fn list_accounts(planner: Staff<Bearer>, paging: Paging) -> Page<Account> {
+  db.page<Account>(access.accounts(planner), "id", paging.page())
 }
 
 type Name = Text where 1 <= it.char_count() <= 100
@@ -50,6 +50,7 @@ fn check_token_is_stored(id: Int) {
 // The account's last token stops working. `must_change` fails with 404 if no row matches.
 fn replace_token(planner: Planner, edit tx: Tx, id: Int) -> http.Response {
   check_token_is_stored(id)
+  access.stop_writes_by(edit tx, id)
   token = auth.new_token()
   tx.must_change(
     "update {access.accounts_for(planner)} set token_hash = {token.hash} where id = {id}"
@@ -59,5 +60,6 @@ fn replace_token(planner: Planner, edit tx: Tx, id: Int) -> http.Response {
 
 fn end_token(planner: Planner, edit tx: Tx, id: Int) {
   check_token_is_stored(id)
+  access.stop_writes_by(edit tx, id)
   tx.must_change("update {access.accounts_for(planner)} set token_hash = null where id = {id}")
 }

@@ -1,8 +1,9 @@
 import keys
-import server/scenarios { anonymous, wait }
+import tasks
+import server/scenarios { anonymous, set_peer, wait }
 import server/test_db
 import server/two_worlds
-import ./scenes { admin_token, hire, hold, new_token, planner, with_server, with_token }
+import ./scenes { admin_token, hire, hold, mark, new_token, planner, with_server, with_token }
 
 with scenarios, Keys, keys.KeyChecks = scenes.server_keys()
 
@@ -86,6 +87,40 @@ test "a planner can replace their own token, and end it" {
     holder = with_token("holder", replaced.text_at("token"))
     expect holder.delete("/accounts/2/token").status() == 204
     expect holder.get("/accounts").status() == 401
+  })
+}
+
+test "a token can be ended though it always has a write under way" {
+  with_server(() => {
+    mechanic = hire(:mechanic)
+    set_peer("sql", :slow(100ms))
+    (saved, ended) = tasks.all(
+      () => tasks.map_index(8, i => {
+        wait(70ms * i)
+        var marks = 0
+        while marks < 20 and mark(mechanic, 100 * i + marks + 1, true).status() == 200 {
+          marks += 1
+        }
+
+        marks
+      }),
+      () => {
+        wait(1s)
+        planner().delete("/accounts/2/token")
+      },
+    )
+
+    expect ended.status() == 204 and saved.all(marks => marks < 20)
+    expect test_db.rows("select number from bicycle").size == saved.sum()
+  })
+}
+
+test "two planners who end each other's tokens at once don't both succeed" {
+  with_server(() => {
+    planners = [hire(:planner), hire(:planner)]
+    set_peer("sql", :slow(10ms))
+    statuses = tasks.map_index(2, i => planners[i].delete("/accounts/{3 - i}/token").status())
+    expect statuses.sorted() == [204, 401]
   })
 }
 

@@ -2,8 +2,8 @@
 import json { Json }
 import time { Date }
 import server/db { Tx }
-import server/http
-import ./access { Planner }
+import server/http { Staff }
+import ./access { Bearer }
 import ./days { Kind }
 import ./demand { Day }
 import ./history { PastDay }
@@ -11,7 +11,7 @@ import ./replay
 import ./stations { Station }
 import ./turns
 
-pub fn add_routes(edit router: http.Router<Text>) {
+pub fn add_routes(edit router: http.Router<Bearer>) {
   turns.add_replay(edit router, "GET /dock-advice", rank_stations)
 }
 
@@ -85,7 +85,8 @@ fn ranked(prospects: [Prospect]) -> List<Prospect> {
   prospects.sorted_by(each => (-each.failures_saved, each.station_id))
 }
 
-fn rank_stations(_: Planner, edit tx: Tx, question: Question) -> Advice {
+fn rank_stations(planner: Staff<Bearer>, edit tx: Tx, question: Question) -> Advice {
+  access.check_token(edit tx, http.caller_of_staff(planner))
   recent = history.recent_days(edit tx)
   prospects = tx.all<Station>("select * from {stations.rows()} every_station")
     .map(station => prospect(edit tx, station, question.extra_docks, recent))

@@ -6,11 +6,11 @@ import server/db { Page, Tx }
 import server/http { SignedIn }
 import server/row
 import server/verbs { Verbs }
-import ./access { Mechanic }
+import ./access { Bearer, Mechanic }
 import ./database { Paging }
 import ./movements { BicycleNumber }
 
-pub fn add_routes(edit router: http.Router<Text>) {
+pub fn add_routes(edit router: http.Router<Bearer>) {
   router.read("GET /bicycles", list_bicycles)
   router.read("GET /bicycles/:number", show_bicycle)
   router.change("PUT /bicycles/:number/condition", set_condition)
@@ -21,7 +21,7 @@ Bicycle is Json { writes_null = true }
 
 data Filter is http.Query { station_id: Int? = none, van_id: Int? = none, is_broken: Bool? = none }
 
-fn list_bicycles(_: SignedIn<Text>, filter: Filter, paging: Paging) -> Page<Bicycle> {
+fn list_bicycles(_: SignedIn<Bearer>, filter: Filter, paging: Paging) -> Page<Bicycle> {
   var rows = access.bicycles()
   if filter.station_id is some(id) { rows = rows.where("station_id = {id}") }
   if filter.van_id is some(id) { rows = rows.where("van_id = {id}") }
@@ -29,7 +29,7 @@ fn list_bicycles(_: SignedIn<Text>, filter: Filter, paging: Paging) -> Page<Bicy
   db.page<Bicycle>(rows, "number", paging.page())
 }
 
-fn show_bicycle(_: SignedIn<Text>, number: Int) -> Bicycle {
+fn show_bicycle(_: SignedIn<Bearer>, number: Int) -> Bicycle {
   error.found(db.one<Bicycle>("select * from {access.bicycles()} where number = {number}"))
 }
 

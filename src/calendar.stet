@@ -5,10 +5,10 @@ import time { Date }
 import server/db { Tx }
 import server/http { SignedIn }
 import server/verbs { Verbs }
-import ./access { Planner }
+import ./access { Bearer, Planner }
 import ./days { Kind }
 
-pub fn add_routes(edit router: http.Router<Text>) {
+pub fn add_routes(edit router: http.Router<Bearer>) {
   router.query("GET /calendar/:date", show_date)
   router.change("PUT /calendar/:date", mark_date)
 }
@@ -22,7 +22,7 @@ pub fn look_up(edit tx: Tx, dates: [Date]) -> List<Entry> {
   })
 }
 
-fn show_date(_: SignedIn<Text>, edit tx: Tx, date: Date) -> Entry { look_up(edit tx, [date])[0] }
+fn show_date(_: SignedIn<Bearer>, edit tx: Tx, date: Date) -> Entry { look_up(edit tx, [date])[0] }
 
 data Marking is Json { kind: Kind }
 

@@ -10,7 +10,7 @@ import server/config
 import server/db { Db, Tx }
 import server/http
 import server/slots
-import ./access { Role }
+import ./access { Bearer, Role }
 import ./accounts
 import ./advice
 import ./bicycles
@@ -29,7 +29,10 @@ import ./vans
 // No route reads a station's history until it has one of a limited number of turns.
 claim before history.visits(_, _, _) inside turns.in_turn { true }
 
-fn add_routes(edit router: http.Router<Text>) {
+// Nor unless its caller's token still works in the snapshot that it reads.
+claim before history.visits(_, _, _) inside db.snapshot { access.check_token returned _ }
+
+fn add_routes(edit router: http.Router<Bearer>) {
   accounts.add_routes(edit router)
   stations.add_routes(edit router)
   rides.add_routes(edit router)
@@ -81,6 +84,7 @@ pub fn main() {
           request => access.sign_in(request, admin_token),
           http.json_errors,
           add_routes,
+          order: access.EndedFirst {},
         )
       }
     })

@@ -5,6 +5,7 @@ import json { Json }
 import time { Date }
 import server/db { Tx }
 import server/http { SignedIn }
+import ./access { Bearer }
 import ./bicycles
 import ./demand { Day }
 import ./history { Morning, MorningView }
@@ -15,7 +16,7 @@ import ./turns
 import ./van_routes
 import ./vans { Van }
 
-pub fn add_routes(edit router: http.Router<Text>) {
+pub fn add_routes(edit router: http.Router<Bearer>) {
   turns.add_read(edit router, "GET /vans/:id/plan", show_plan)
 }
 
@@ -359,7 +360,7 @@ fn read_records(edit tx: Tx, id: Int, wanted: Wanted, options: Options) -> Recor
 }
 
 fn show_plan(
-  _: SignedIn<Text>,
+  by: SignedIn<Bearer>,
   request: http.Request,
   id: Int,
   wanted: Wanted,
@@ -376,6 +377,10 @@ fn show_plan(
   }
 
   // The search can take seconds, so it holds neither a connection nor this core.
-  records = db.snapshot(tx => read_records(edit tx, id, wanted, options))
+  records = db.snapshot(tx => {
+    access.check_token(edit tx, by)
+    read_records(edit tx, id, wanted, options)
+  })
+
   request.compute(() => plan_view(records, options))
 }

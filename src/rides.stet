@@ -3,10 +3,10 @@ import json { Json }
 import server/db { Tx }
 import server/http
 import server/verbs { Verbs }
-import ./access { Dock }
+import ./access { Bearer, Dock }
 import ./movements { BicycleNumber, Movement, Recorded }
 
-pub fn add_routes(edit router: http.Router<Text>) {
+pub fn add_routes(edit router: http.Router<Bearer>) {
   router.with(http.Options { max_body: 1 << 20 }, group => group.change("POST /rides", report))
 }
 
@@ -27,9 +27,6 @@ fn Report.movement(self) -> Movement {
 }
 
 fn report(dock: Dock, edit tx: Tx, batch: Batch) -> Recorded {
-  movements.record(
-    edit tx,
-    access.ledger_for_rides(dock),
-    batch.reports.map(each => each.movement()),
-  )
+  ledger = access.ledger_for_rides(edit tx, dock)
+  movements.record(edit tx, ledger, batch.reports.map(each => each.movement()))
 }

@@ -6,11 +6,11 @@ import server/db { Page, Tx }
 import server/http { Created, SignedIn }
 import server/row_ids { Id }
 import server/verbs { Verbs }
-import ./access { Planner, Stations }
+import ./access { Bearer, Planner, Stations }
 import ./database { Paging }
 import ./stock { Docks, Stock }
 
-pub fn add_routes(edit router: http.Router<Text>) {
+pub fn add_routes(edit router: http.Router<Bearer>) {
   router.query("GET /stations", list_stations)
   router.query("GET /stations/:id", show_station)
   router.change("POST /stations", add_station)
@@ -98,7 +98,7 @@ fn Station.view(self) -> StationView {
   }
 }
 
-fn list_stations(_: SignedIn<Text>, edit tx: Tx, paging: Paging) -> Page<StationView> {
+fn list_stations(_: SignedIn<Bearer>, edit tx: Tx, paging: Paging) -> Page<StationView> {
   claim if succeeds {
     any Tx.page<Station>(_, _, _, _) returned page {
       result.items.size == page.items.size
@@ -110,7 +110,7 @@ fn list_stations(_: SignedIn<Text>, edit tx: Tx, paging: Paging) -> Page<Station
   Page { items: page.items.map(station => station.view()), next: page.next }
 }
 
-fn show_station(_: SignedIn<Text>, edit tx: Tx, id: Int) -> StationView {
+fn show_station(_: SignedIn<Bearer>, edit tx: Tx, id: Int) -> StationView {
   claim if succeeds {
     any find(_, asked) returned station { asked == id and shows(result, station) }
   }

@@ -2,15 +2,15 @@
 import json { Json }
 import sql { Row }
 import server/db { Page, Tx }
-import server/http { MaybeStaff }
+import server/http { MaybeStaff, Staff }
 import server/verbs { Verbs }
-import ./access { Planner, Surveyor }
+import ./access { Bearer, Surveyor }
 import ./database { Paging }
 import ./demand { People, Wanted }
 import ./movements
 import ./stations
 
-pub fn add_routes(edit router: http.Router<Text>) {
+pub fn add_routes(edit router: http.Router<Bearer>) {
   router.query("GET /stations/:id/turned-away", list_counts)
   router.change("POST /stations/:id/turned-away", save_count)
 }
@@ -31,15 +31,20 @@ data SentCount is Row { count: Count, sender_id: Int?, sender_name: Text? }
 
 fn SentCount.sender(self) -> Sender? { Sender { id: try @sender_id, name: try @sender_name } }
 
-fn sent_counts(planner: Planner, station_id: Int) -> sql.Rows<SentCount> {
+fn sent_counts(planner: Staff<Bearer>, station_id: Int) -> sql.Rows<SentCount> {
   """
     select at, wanted, people, account.id as sender_id, account.name as sender_name
-    from {access.counts()} left join {access.accounts_for(planner)} on account.id = sent_by
+    from {access.counts()} left join {access.accounts(planner)} on account.id = sent_by
     where station_id = {station_id}
     """
 }
 
-fn list_counts(reader: MaybeStaff<Text>, edit tx: Tx, id: Int, paging: Paging) -> Page<CountView> {
+fn list_counts(
+  reader: MaybeStaff<Bearer>,
+  edit tx: Tx,
+  id: Int,
+  paging: Paging,
+) -> Page<CountView> {
   // Only planners can tell who has an account, so nobody else is shown a sender.
   claim if succeeds {
     every shown in result.items { (shown.sent_by is none) == (reader.staff is none) }

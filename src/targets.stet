@@ -3,6 +3,7 @@ import json { Json }
 import time { Date }
 import server/db { Tx }
 import server/http { SignedIn }
+import ./access { Bearer }
 import ./database { Paging }
 import ./demand { Day }
 import ./history { Morning, MorningView }
@@ -10,7 +11,7 @@ import ./replay
 import ./stations { Station }
 import ./turns
 
-pub fn add_routes(edit router: http.Router<Text>) {
+pub fn add_routes(edit router: http.Router<Bearer>) {
   turns.add_replay(edit router, "GET /targets", list_targets)
   turns.add_replay(edit router, "GET /stations/:id/target", show_target)
 }
@@ -79,7 +80,7 @@ data When is http.Query { date: Date? = none }
 
 data OneTarget is Json { morning: MorningView, station: Target }
 
-fn show_target(_: SignedIn<Text>, edit tx: Tx, id: Int, when: When) -> OneTarget {
+fn show_target(by: SignedIn<Bearer>, edit tx: Tx, id: Int, when: When) -> OneTarget {
   claim if succeeds {
     any stations.find(_, asked) returned station {
       any history.morning(_, date) returned morning {
@@ -88,6 +89,7 @@ fn show_target(_: SignedIn<Text>, edit tx: Tx, id: Int, when: When) -> OneTarget
     }
   }
 
+  access.check_token(edit tx, by)
   station = stations.find(edit tx, id)
   morning = history.morning(edit tx, when.date)
   OneTarget { morning: morning.view(), station: target_of(edit tx, station, morning) }
@@ -96,7 +98,7 @@ fn show_target(_: SignedIn<Text>, edit tx: Tx, id: Int, when: When) -> OneTarget
 data Targets { morning: MorningView, items: List<Target>, next: Text? }
 Targets is Json { writes_null = true }
 
-fn list_targets(_: SignedIn<Text>, edit tx: Tx, when: When, paging: Paging) -> Targets {
+fn list_targets(by: SignedIn<Bearer>, edit tx: Tx, when: When, paging: Paging) -> Targets {
   claim if succeeds {
     any Tx.page<Station>(_, _, _, _) returned page {
       any history.morning(_, date) returned morning {
@@ -107,6 +109,7 @@ fn list_targets(_: SignedIn<Text>, edit tx: Tx, when: When, paging: Paging) -> T
     }
   }
 
+  access.check_token(edit tx, by)
   morning = history.morning(edit tx, when.date)
   page = tx.page<Station>(stations.rows(), "id", paging.page())
   var items = List<Target>()

@@ -5,6 +5,7 @@ import server/db { Tx }
 import server/http
 import server/slots
 import server/verbs { Verbs }
+import ./access { Bearer }
 
 const replay_limits = http.Options { time_limit: 2m, cpu: 2s }
 const longest_wait = 1m
@@ -14,9 +15,9 @@ const replays_at_once = 6
 const replays_per_account = 2
 
 // Adds a route as `query` would, but it takes no connection until its turn comes.
-pub inline fn add_replay<W: verbs.Caller<Text>, A: Copy + record of http.Input, R: http.Reply>(
-  edit router: http.Router<Text>,
-  route: verbs.Route<http.Reads, Text, W, A, R>,
+pub inline fn add_replay<W: verbs.Caller<Bearer>, A: Copy + record of http.Input, R: http.Reply>(
+  edit router: http.Router<Bearer>,
+  route: verbs.Route<http.Reads, Bearer, W, A, R>,
   handler: fn(W, edit Tx, ..A) -> R fails error.Error,
 ) {
   from handler
@@ -27,9 +28,9 @@ pub inline fn add_replay<W: verbs.Caller<Text>, A: Copy + record of http.Input, 
 }
 
 // The same for a handler that takes its own snapshot, since it has long work to do afterward.
-pub inline fn add_read<W: verbs.Caller<Text>, A: Copy + record of http.Input, R: http.Reply>(
-  edit router: http.Router<Text>,
-  route: verbs.Route<http.Reads, Text, W, A, R>,
+pub inline fn add_read<W: verbs.Caller<Bearer>, A: Copy + record of http.Input, R: http.Reply>(
+  edit router: http.Router<Bearer>,
+  route: verbs.Route<http.Reads, Bearer, W, A, R>,
   handler: fn(W, ..A) -> R fails error.Error,
 ) {
   from handler

@@ -48,15 +48,16 @@ test "a ride is recorded while planners wait for the dock advice" {
 const replays: [Str] = ["/dock-advice", "/targets", "/stations/1/target", "/vans/1/plan"]
 
 test "however many replays one account asks for, everyone else can do their job" {
-  path = each(replays)
+  (path, has_stored_token) = (each(replays), each(false, true))
   with_city(() => {
+    asker = if has_stored_token { hire(:planner) } else { planner() }
     (dock, mechanic, surveyor, driver) =
       (hire(:dock), hire(:mechanic), hire(:surveyor), hire(:driver))
     set_peer("sql", :slow(1s))
 
     at = "2027-03-01T08:00"
     (_, replies) = tasks.all(
-      () => tasks.map_index(100, _ => planner().get(path)),
+      () => tasks.map_index(100, _ => asker.get(path)),
       () => {
         wait(10s)
         tasks.map_index(6, job => match job {

@@ -6,11 +6,11 @@ import sql { Row }
 import server/db { Tx }
 import server/http { SignedIn }
 import server/verbs { Verbs }
-import ./access { Planner }
+import ./access { Bearer, Planner }
 import ./stations
 import ./vans
 
-pub fn add_routes(edit router: http.Router<Text>) {
+pub fn add_routes(edit router: http.Router<Bearer>) {
   router.query("GET /vans/:id/route", show_route)
   router.change("PUT /vans/:id/route", set_route)
 }
@@ -23,7 +23,7 @@ pub fn station_ids(edit tx: Tx, van_id: Int) -> List<Int> {
   tx.all<Int>("select station_id from {access.stops()} where van_id = {van_id} order by position")
 }
 
-fn show_route(_: SignedIn<Text>, edit tx: Tx, id: Int) -> Route {
+fn show_route(_: SignedIn<Bearer>, edit tx: Tx, id: Int) -> Route {
   vans.check_exists(edit tx, id)
   Route { station_ids: station_ids(edit tx, id) }
 }

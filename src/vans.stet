@@ -6,13 +6,13 @@ import server/db { Page, Tx }
 import server/http { Created, SignedIn }
 import server/row_ids { Id }
 import server/verbs { Verbs }
-import ./access { Crew, Planner, Vans }
+import ./access { Bearer, Crew, Planner, Vans }
 import ./database { Paging }
 import ./loading { Capacity }
 import ./movements { BicycleNumber, Movement, Recorded }
 import ./stations { Name }
 
-pub fn add_routes(edit router: http.Router<Text>) {
+pub fn add_routes(edit router: http.Router<Bearer>) {
   router.query("GET /vans", list_vans)
   router.query("GET /vans/:id", show_van)
   router.change("POST /vans", add_van)
@@ -46,11 +46,11 @@ pub fn check_exists(edit tx: Tx, id: Int) {
   _ = error.found(tx.one<Int>("select id from {access.vans()} where id = {id}"))
 }
 
-fn list_vans(_: SignedIn<Text>, edit tx: Tx, paging: Paging) -> Page<Van> {
+fn list_vans(_: SignedIn<Bearer>, edit tx: Tx, paging: Paging) -> Page<Van> {
   tx.page<Van>(rows(), "id", paging.page())
 }
 
-fn show_van(_: SignedIn<Text>, edit tx: Tx, id: Int) -> Van { find(edit tx, id) }
+fn show_van(_: SignedIn<Bearer>, edit tx: Tx, id: Int) -> Van { find(edit tx, id) }
 
 data Details is Json { name: Name, capacity: Capacity }
 
