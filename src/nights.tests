@@ -273,6 +273,39 @@ test "a van with no stops only unloads its own broken bicycles" {
   })
 }
 
+// ## Reports that disagree
+
+// The station and the van that a bicycle is on record at.
+fn place_of(bicycle: Int) -> (Int?, Int?) {
+  found = planner().get("/bicycles/{bicycle}")
+  (found.json_at("station_id").to_int(), found.json_at("van_id").to_int())
+}
+
+const one_time: Str = "2027-03-01T08:00"
+
+test "a bicycle that's picked up and left at the depot at one time is at the depot" {
+  is_pickup_first = each(true, false)
+  with_town(() => {
+    put_at(quay, [31])
+    mark_broken([31])
+    found_empty(hill, 3)
+
+    for is_pickup in [is_pickup_first, not is_pickup_first] {
+      reply = if is_pickup {
+        move_van(planner(), van, quay, one_time, picked_up: [31])
+      } else {
+        move_van(planner(), van, none, one_time, dropped_off: [31])
+      }
+
+      expect reply.int_at("recorded") == 1
+    }
+
+    expect place_of(31) == (none, none) and plan().int_at("starting_load") == 0
+    _ = mark(planner(), 31, false)
+    expect stops() == [Stop {}, Stop {}]
+  })
+}
+
 // ## Refusals
 
 test "an option that's out of range or isn't a whole number is refused" {
