@@ -1,7 +1,12 @@
 // Compares the server's stock with a plain model, for reports in any order. There are few bicycles,
 // places and times, so that repeats and ties are common.
 import keys
+import sql
+import server/db { Schema }
 import server/scenarios
+import server/test_db
+import ./database
+import ./main
 import ./scenes {
   mark, move_van, new_station, new_van, planner, report_rides, ride, stock_of, with_server,
 }
@@ -17,8 +22,8 @@ type Happening =
   | loaded(van: Few, station: Few?)
   | unloaded(van: Few, station: Few?)
 
-data Told { bicycle: Few, hour: Hour, what: Happening }
-type Action = tell(Told) | set_broken(Few, Bool)
+data Told { bicycle: Int, hour: Hour, what: Happening }
+type Action = tell(Few, Hour, Happening) | set_broken(Few, Bool)
 type Actions = List<Action> where it.size <= 10
 
 // The station and the van where a report leaves its bicycle, with 0 for neither.
@@ -29,6 +34,25 @@ fn Told.place(self) -> (Int, Int) {
     :loaded(van, _) => (0, van)
     :unloaded(_, station) => (station else 0, 0)
   }
+}
+
+// At one instant, the first of these wins.
+fn Happening.precedence(self) -> Int {
+  match self {
+    :arrives(_) | :unloaded(_, some(_)) => 1
+    :loaded(_, none) => 2
+    :unloaded(_, none) => 3
+    :loaded(_, some(_)) => 4
+    :leaves(_) => 5
+  }
+}
+
+// Any other tie goes to the higher id.
+fn place_on_record(told: [Told], bicycle: Int) -> (Int, Int) {
+  latest = told
+    .filter(each => each.bicycle == bicycle)
+    .max_by(each => (each.hour, -each.what.precedence(), each.place().0, each.place().1))
+  latest?.place() else (0, 0)
 }
 
 fn Told.send(self) -> Int {
@@ -50,7 +74,8 @@ test "each bicycle is where its latest report leaves it" (actions: Actions) {
     var told = List<Told>(), is_broken = [false; 3]
     for action in actions {
       match action {
-        :tell(report) => {
+        :tell(bicycle, hour, what) => {
+          report = Told { bicycle, hour, what }
           expect report.send() == if told.has(report) { 0 } else { 1 }
           told.push(report)
         }
@@ -61,11 +86,7 @@ test "each bicycle is where its latest report leaves it" (actions: Actions) {
       }
     }
 
-    var places = [(0, 0); 3]
-    for report in told.sorted_by(each => (each.hour, each.place().0, each.place().1)) {
-      places[report.bicycle] = report.place()
-    }
-
+    places = List.filled_by(3, bicycle => place_on_record(told, bicycle))
     for id in 1..=2 {
       docked = [1, 2].filter(bicycle => places[bicycle].0 == id)
       broken = docked.count(bicycle => is_broken[bicycle])
@@ -77,4 +98,83 @@ test "each bicycle is where its latest report leaves it" (actions: Actions) {
       expect van.int_at("broken") == aboard.count(bicycle => is_broken[bicycle])
     }
   })
+}
+
+// Each bicycle has two reports at one instant, and there's a bicycle for every such pair.
+fn every_tie() -> List<Told> {
+  var kinds = List<Happening>()
+  for id in 1..=2 {
+    kinds.extend([:leaves(id), :arrives(id)])
+    places: List<Few?> = [none, 1, 2]
+    for station in places { kinds.extend([:loaded(id, station), :unloaded(id, station)]) }
+  }
+
+  var told = List<Told>()
+  for first in kinds {
+    for second in kinds.filter(kind => kind != first) {
+      bicycle = told.size / 2 + 1
+      told.extend([Told { bicycle, hour: 1, what: first }, Told { bicycle, hour: 1, what: second }])
+    }
+  }
+
+  told
+}
+
+fn check_places(told: [Told]) {
+  stored = test_db.rows("select number, station_id, van_id from bicycle order by number")
+    .map(row => row.map(value => value?.to_int() else 0))
+  expect stored.size == told.size / 2
+  for row in stored {
+    reports = told.filter(each => each.bicycle == row[0])
+    expect (reports, (row[1], row[2])) == (reports, place_on_record(told, row[0]))
+  }
+}
+
+test "every tie between two reports is settled by their kinds, whichever comes first" {
+  set_time_limit(5m)
+  with_server(() => {
+    _ = (new_station("Quay", 2), new_station("Hill", 2), new_van("Blue", 2), new_van("Red", 2))
+    for report in every_tie() { expect report.send() == 1 }
+    check_places(every_tie())
+  })
+}
+
+fn Told.insert(self) -> Sql {
+  (kind, station, van): (Str, Int?, Int?) = match @what {
+    :leaves(station) => ("departure", station, none)
+    :arrives(station) => ("return", station, none)
+    :loaded(van, station) => ("pickup", station, van)
+    :unloaded(van, station) => ("drop_off", station, van)
+  }
+
+  """
+    insert into movement (bicycle, at, kind, station_id, van_id)
+    values ({@bicycle}, '2027-03-01T01:00Z', {kind}, {station}, {van})
+    """
+}
+
+// The first eleven migrations have the tables, and no rule that would refuse these one at a time.
+test "every tie that an older build saved is settled in the same way" {
+  set_time_limit(5m)
+  told = every_tie()
+  var rows: List<Sql> = [
+    "insert into station (name, docks) values ('Quay', 2), ('Hill', 2)",
+    "insert into van (name, capacity) values ('Blue', 2), ('Red', 2)",
+    "insert into bicycle (number) select generate_series(1, {told.size / 2}::int)",
+  ]
+
+  for report in told { rows.push(report.insert()) }
+  rows.push("""
+    update bicycle set (station_id, van_id) = (
+      select docked_at, loaded_on from movement where movement.bicycle = bicycle.number
+      order by docked_at desc nulls last, loaded_on desc nulls last limit 1)
+    """)
+
+  test_db.run(
+    main.main,
+    database.Migrations.steps[..11],
+    settings: ["CITY_TIME_ZONE=UTC"],
+    inserts: rows,
+    () => check_places(told),
+  )
 }

@@ -4,8 +4,8 @@ import json
 import keys
 import server/scenarios { Reply }
 import ./scenes {
-  assign_route, count_turned_away, mark, move_van, new_station, new_van, planner, stock_of,
-  with_server,
+  assign_route, count_turned_away, mark, move_van, new_station, new_van, planner, report_rides,
+  ride, stock_of, with_server,
 }
 
 with scenarios, Keys, keys.KeyChecks = scenes.server_keys()
@@ -303,6 +303,26 @@ test "a bicycle that's picked up and left at the depot at one time is at the dep
     expect place_of(31) == (none, none) and plan().int_at("starting_load") == 0
     _ = mark(planner(), 31, false)
     expect stops() == [Stop {}, Stop {}]
+  })
+}
+
+test "reports at one time leave a bicycle where the later step of its journey does" {
+  with_town(() => {
+    _ = move_van(planner(), van, quay, one_time, picked_up: [1])
+    _ = move_van(planner(), van, hill, one_time, dropped_off: [1])
+    expect place_of(1) == (hill, none)
+
+    _ = move_van(planner(), van, none, one_time, picked_up: [2])
+    _ = move_van(planner(), van, none, one_time, dropped_off: [2])
+    expect place_of(2) == (none, van)
+
+    _ = report_rides(planner(), [ride(quay, 3, "departure", one_time)])
+    _ = move_van(planner(), van, quay, one_time, picked_up: [3])
+    expect place_of(3) == (none, van)
+
+    _ = move_van(planner(), new_van("Red", 10), none, one_time, dropped_off: [4])
+    _ = move_van(planner(), van, none, one_time, picked_up: [4])
+    expect place_of(4) == (none, van)
   })
 }
 

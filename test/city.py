@@ -24,6 +24,9 @@ PORTS = [int(os.environ["PORT"]), int(os.environ["PORT"]) + 1]
 STATIONS, BICYCLES, RIDES, BATCH, CAPACITY, EXTRA_DOCKS = 200, 1500, 15_000, 1000, 200, 5
 VANS, MOVES, MAX_ENTRIES = 3, 400, 10_000
 
+# Among a bicycle's reports at one instant, the first of these wins, and then the higher id.
+TIES = ["docked", "pickup at the depot", "drop-off at the depot", "pickup at a station", "departure"]
+
 # The city's clocks show about 17:00, so that no day begins while this runs.
 NOW = datetime.now(timezone.utc)
 OFFSET = (17 - NOW.hour + 12) % 24 - 12
@@ -101,11 +104,14 @@ class City:
         self.docks, self.latest, self.broken = {}, {}, set()
         self.rides, self.counts = defaultdict(list), defaultdict(dict)  # by station and day
 
-    def place(self, bicycle, at, station=0, van=0):
-        self.latest[bicycle] = max(self.latest.get(bicycle, ()), (at, station, van))
+    def place(self, bicycle, at, how, station=0, van=0):
+        self.latest[bicycle] = max(self.latest.get(bicycle, ()), (at, -TIES.index(how), station, van))
 
     def ride(self, station, bicycle, kind, at):
-        self.place(bicycle, at, station if kind == "return" else 0)
+        if kind == "return":
+            self.place(bicycle, at, "docked", station)
+        else:
+            self.place(bicycle, at, "departure")
         self.rides[station, day_of(at)].append((at, 1 if kind == "return" else -1))
         return {"station_id": station, "bicycle": bicycle, "kind": kind, "at": at.isoformat()}
 
@@ -117,17 +123,17 @@ class City:
     def move(self, van, station, at, picked_up=(), dropped_off=()):
         """With no station, the move is at the depot. No rider asked for it, so it isn't a visit."""
         for bicycle in picked_up:
-            self.place(bicycle, at, van=van)
+            self.place(bicycle, at, "pickup at a station" if station else "pickup at the depot", van=van)
         for bicycle in dropped_off:
-            self.place(bicycle, at, station or 0)
+            self.place(bicycle, at, "docked" if station else "drop-off at the depot", station or 0)
         move = {"station_id": station, "at": at.isoformat(), "picked_up": picked_up, "dropped_off": dropped_off}
         return f"/vans/{van}/moves", move
 
     def docked(self, station):
-        return {bicycle for bicycle, (_, place, _) in self.latest.items() if place == station}
+        return {bicycle for bicycle, (*_, place, _) in self.latest.items() if place == station}
 
     def aboard(self, van):
-        return {bicycle for bicycle, (_, _, place) in self.latest.items() if place == van}
+        return {bicycle for bicycle, (*_, place) in self.latest.items() if place == van}
 
     def stock(self, station, extra_docks=0):
         """The available bicycles, and the docks that have no broken one."""
@@ -252,7 +258,7 @@ def stick_docks(city, rng):
 
 def check_stock(city):
     places = {each["number"]: (each["station_id"] or 0, each["van_id"] or 0) for each in every_item("/bicycles")}
-    assert places == {bicycle: (station, van) for bicycle, (_, station, van) in city.latest.items()}
+    assert places == {bicycle: (station, van) for bicycle, (*_, station, van) in city.latest.items()}
 
     stations = list(every_item("/stations"))
     assert [found["id"] for found in stations] == list(city.docks)
