@@ -41,7 +41,9 @@ These are the choices that SPEC.md and the tickets leave open, and the answer fo
 
 **Stock**
 - A bicycle is wherever its latest report, by `at`, leaves it. Between reports at the same instant,
-  one that docks it wins, then one that loads it on a van, and then the higher id.
+  the first of these wins: one that docks it, a pickup at the depot, a drop-off at the depot, a pickup
+  at a station, a departure. Any other tie goes to the higher id, of the station that it's docked at
+  or the van that it's on.
 - A bicycle comes into being with its first report or mark. To remove one that's lost or was
   mistyped, report that a van dropped it off at the depot.
 - Docks report riders only. What a van takes or leaves is the driver's to report, or it would be
@@ -50,7 +52,7 @@ These are the choices that SPEC.md and the tickets leave open, and the answer fo
   report refuses its whole batch.
 - Reports are kept for good. A wrong one can't be withdrawn, only outranked by a later one, and a
   wrong ride stays in the replay unless its whole day is left out. A correction with the same `at`
-  is recorded, but loses if its station has the lower id.
+  is recorded, but may lose the tie.
 - A mechanic's mark takes effect when it's received, and stays with the bicycle wherever it goes.
 - Reports that put more bicycles at a station than it has docks are kept, since the missing
   departure may only be late. The station counts as full, and shows how many are in excess. Once a

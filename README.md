@@ -7,9 +7,10 @@ docks would help most. NOTES.md has the rules and the open questions.
 
 ## Running it
 Build it with `stet build`, and give it an empty Postgres database (14 or later) in `DATABASE_URL`.
-It creates its own tables, and several copies may share them. When you upgrade from a build that has
-no `sent_by`, stop its copies first, since they'd replace a count and leave its sender as it was.
-Such a build won't start again on the upgraded database.
+It creates its own tables, and several copies may share them. When you upgrade from a build whose
+van moves have no `outranked`, stop its copies first. They'd still save requests with ended tokens,
+and settle ties between reports in another order. Such a build won't start again on the upgraded
+database.
 
     export ADMIN_TOKEN=$(openssl rand -hex 16) CITY_TIME_ZONE=Europe/Paris
     tmp/main &
@@ -145,7 +146,9 @@ replayed. **A fault that stays under the limit is replayed as demand.**
   the `id` and `name` of the account that last saved it, or is null if that was before senders were
   kept. Other roles get the list without `sent_by`, since only planners may tell who has an account.
 - **To correct a report** that left a bicycle in the wrong place, send the right one with a later
-  `at` than the mistake. One with the same `at` is recorded, but may lose.
+  `at` than the mistake. One with the same `at` is recorded, but may lose. At one instant, the first
+  of these wins: a report that docks the bicycle, a pickup at the depot, a drop-off at the depot, a
+  pickup at a station, a departure. Then the higher id does.
 - **A bicycle that's on record at a station but isn't there** stays in the plans until it's reported
   as dropped off at the depot. Send `POST /vans/:id/moves` with a null `station_id`, and its number
   in `dropped_off`. `GET /bicycles?station_id=` lists those on record.

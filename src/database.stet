@@ -142,6 +142,44 @@ pub Migrations is db.Schema {
     // it was, so it must not start.
     db.step("add_count_sender", "alter table turned_away add sent_by bigint references account")
       .block_rollback(),
+
+    // Reports at one instant are now ranked by their kinds. That can only move a bicycle that's on
+    // a van. An older build would break the new rule at such a tie, so it must not start.
+    db_rules.drop("bicycle_is_where_last_reported"),
+    db.step(
+      "settle_ties_by_kind",
+      """
+        update bicycle set van_id = (
+          select loaded_on from movement where movement.bicycle = bicycle.number
+          order by at desc,
+            case when docked_at is not null then 1
+              when kind = 'pickup' and movement.station_id is null then 2
+              when kind = 'drop_off' then 3
+              when kind = 'pickup' then 4
+              else 5 end,
+            loaded_on desc
+          limit 1)
+        where van_id is not null
+        """,
+    ).block_rollback(),
+    db_rules.always(
+      "bicycle_is_where_reports_leave_it",
+      "bicycle",
+      """
+        array[coalesce(station_id, 0), coalesce(van_id, 0)] = coalesce(
+          (select array[coalesce(docked_at, 0), coalesce(loaded_on, 0)] as place
+            from movement where movement.bicycle = bicycle.number
+            order by at desc,
+              case when docked_at is not null then 1
+                when kind = 'pickup' and movement.station_id is null then 2
+                when kind = 'drop_off' then 3
+                when kind = 'pickup' then 4
+                else 5 end,
+              place desc
+            limit 1),
+          array[0, 0]::bigint[])
+        """,
+    ),
   ]
 }
 

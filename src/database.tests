@@ -88,7 +88,7 @@ test "the database refuses a ride with a van, and a van move without one" {
   })
 }
 
-const misplaced: Str = "bicycle_is_where_last_reported"
+const misplaced: Str = "bicycle_is_where_reports_leave_it"
 
 test "the database refuses a place that no report gives" {
   with_server(() => {
@@ -124,6 +124,17 @@ test "the database refuses a latest report that leaves its bicycle's place behin
     expect add_report("08:00", "departure", 2) == "saved"
     expect add_report("08:00", "pickup", 1, van_id: 2) == "saved"
     expect stock_of(1) == (1, 0, 4)
+  })
+}
+
+test "the database refuses a report that wins a tie by its kind, and leaves the place behind" {
+  with_server(() => {
+    small_city()
+    expect move_van(planner(), 2, 1, "2027-03-01T08:30", picked_up: [1]).status() == 200
+    expect add_report("08:30", "drop_off", none, van_id: 1) == misplaced
+    expect add_report("08:30", "pickup", none, van_id: 1) == misplaced
+    expect add_report("08:30", "pickup", 2, van_id: 1) == "saved"
+    expect add_report("08:30", "departure", 2) == "saved"
   })
 }
 

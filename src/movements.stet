@@ -52,13 +52,18 @@ pub fn record(edit tx: Tx, ledger: Ledger, movements: [Movement]) -> Recorded {
   _ = tx.insert_all(ledger.bicycles, numbers.map(number => NewBicycle { number }), "do nothing")
   recorded = tx.insert_all(ledger.movements, in_order, "do nothing")
 
-  // Between movements at the same instant, one that docks the bicycle wins, and then one that loads
-  // it.
+  // Between movements at the same instant, the lowest case wins, and then the higher id.
   tx.execute("""
     update {ledger.bicycles} set (station_id, van_id) = (
       select movement.docked_at, movement.loaded_on
       from {access.movements()} where movement.bicycle = bicycle.number
-      order by movement.at desc, movement.docked_at desc nulls last, movement.loaded_on desc nulls last
+      order by movement.at desc,
+        case when movement.docked_at is not null then 1
+          when movement.kind = 'pickup' and movement.station_id is null then 2
+          when movement.kind = 'drop_off' then 3
+          when movement.kind = 'pickup' then 4
+          else 5 end,
+        movement.docked_at desc, movement.loaded_on desc
       limit 1)
     where number = any({numbers})
     """)
