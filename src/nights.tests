@@ -326,6 +326,26 @@ test "reports at one time leave a bicycle where the later step of its journey do
   })
 }
 
+test "a driver is told that a dock's fast clock has undone a pickup, and can correct it" {
+  with_town(() => {
+    returns = numbered(1, 10).map(bicycle => ride(quay, bicycle, "return", "2027-03-01T09:04"))
+    _ = report_rides(planner(), returns)
+    found_full(quay, 3)
+    expect stops()[0] == Stop { pick_up: 3, load: 3, failures_saved: 3 }
+
+    expect move_van(planner(), van, quay, "2027-03-01T09:00", picked_up: [3, 1, 2]).body
+      == `{"recorded":3,"repeats":0,"outranked":[1,2,3]}`
+    expect move_van(planner(), van, quay, "2027-03-01T09:00", picked_up: [3, 1, 2]).body
+      == `{"recorded":0,"repeats":3,"outranked":[1,2,3]}`
+    expect plan().int_at("starting_load") == 0 and failures_if_left(quay) == 3
+
+    later = `{"station_id":1,"at":"2027-03-01T09:04:01Z","picked_up":[3,1,2]}`
+    expect planner().post("/vans/{van}/moves", later).body
+      == `{"recorded":3,"repeats":0,"outranked":[]}`
+    expect plan().int_at("starting_load") == 3 and failures_if_left(quay) == 0
+  })
+}
+
 // ## Refusals
 
 test "an option that's out of range or isn't a whole number is refused" {
