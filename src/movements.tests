@@ -1,5 +1,6 @@
 // Compares the server's stock with a plain model, for reports in any order. There are few bicycles,
 // places and times, so that repeats and ties are common.
+import json
 import keys
 import sql
 import server/db { Schema }
@@ -8,7 +9,8 @@ import server/test_db
 import ./database
 import ./main
 import ./scenes {
-  mark, move_van, new_station, new_van, planner, report_rides, ride, stock_of, with_server,
+  mark, move_van, new_station, new_van, place_of, planner, report_rides, ride, stock_of,
+  with_server,
 }
 
 with scenarios, Keys, keys.KeyChecks = scenes.server_keys()
@@ -96,6 +98,39 @@ test "each bicycle is where its latest report leaves it" (actions: Actions) {
         ([1, 2].filter(bicycle => places[bicycle].1 == id), planner().get("/vans/{id}"))
       expect van.int_at("working") == aboard.count(bicycle => not is_broken[bicycle])
       expect van.int_at("broken") == aboard.count(bicycle => is_broken[bicycle])
+    }
+  })
+}
+
+type Listed = List<Few> where it.size <= 4  // in any order, and perhaps twice
+type Earlier = List<(Few, Hour, Happening)> where it.size <= 4
+
+test "a van move's reply names just its bicycles that aren't on record where it leaves them" (
+  earlier: Earlier,
+  van: Few,
+  station: Few?,
+  hour: Hour,
+  listed: Listed,
+  is_loaded: [Bool; 2],
+) {
+  set_time_limit(5m)
+  with_server(() => {
+    _ = (new_station("Quay", 2), new_station("Hill", 2), new_van("Blue", 2), new_van("Red", 2))
+    for (bicycle, when, what) in earlier { _ = Told { bicycle, hour: when, what }.send() }
+
+    bicycles = listed.map(bicycle => Int(bicycle))
+    picked_up = bicycles.filter(bicycle => is_loaded[bicycle - 1])
+    dropped_off = bicycles.filter(bicycle => not is_loaded[bicycle - 1])
+
+    // The second time, they're all repeats.
+    for _ in 0..2 {
+      reply = move_van(planner(), van, station, "2027-03-01T0{hour}:00", picked_up, dropped_off)
+      elsewhere = [1, 2].filter(bicycle => {
+        picked_up.has(bicycle) and place_of(bicycle) != (none, Int(van))
+          or dropped_off.has(bicycle) and place_of(bicycle) != (station.map(id => Int(id)), none)
+      })
+
+      expect reply.json_at("outranked") == json.encode(elsewhere)
     }
   })
 }

@@ -4,8 +4,8 @@ import json
 import keys
 import server/scenarios { Reply }
 import ./scenes {
-  assign_route, count_turned_away, mark, move_van, new_station, new_van, planner, report_rides,
-  ride, stock_of, with_server,
+  assign_route, count_turned_away, mark, move_van, new_station, new_van, place_of, planner,
+  report_rides, ride, stock_of, with_server,
 }
 
 with scenarios, Keys, keys.KeyChecks = scenes.server_keys()
@@ -275,12 +275,6 @@ test "a van with no stops only unloads its own broken bicycles" {
 
 // ## Reports that disagree
 
-// The station and the van that a bicycle is on record at.
-fn place_of(bicycle: Int) -> (Int?, Int?) {
-  found = planner().get("/bicycles/{bicycle}")
-  (found.json_at("station_id").to_int(), found.json_at("van_id").to_int())
-}
-
 const one_time: Str = "2027-03-01T08:00"
 
 test "a bicycle that's picked up and left at the depot at one time is at the depot" {
@@ -298,6 +292,8 @@ test "a bicycle that's picked up and left at the depot at one time is at the dep
       }
 
       expect reply.int_at("recorded") == 1
+      expect reply.json_at("outranked")
+        == if is_pickup and not is_pickup_first { "[31]" } else { "[]" }
     }
 
     expect place_of(31) == (none, none) and plan().int_at("starting_load") == 0
@@ -313,7 +309,7 @@ test "reports at one time leave a bicycle where the later step of its journey do
     expect place_of(1) == (hill, none)
 
     _ = move_van(planner(), van, none, one_time, picked_up: [2])
-    _ = move_van(planner(), van, none, one_time, dropped_off: [2])
+    expect move_van(planner(), van, none, one_time, dropped_off: [2]).json_at("outranked") == "[2]"
     expect place_of(2) == (none, van)
 
     _ = report_rides(planner(), [ride(quay, 3, "departure", one_time)])

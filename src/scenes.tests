@@ -90,6 +90,12 @@ pub fn stock_of(station_id: Int) -> (Int, Int, Int) {
   (station.int_at("available"), station.int_at("broken"), station.int_at("free_docks"))
 }
 
+// The station and the van that a bicycle is on record at.
+pub fn place_of(bicycle: Int) -> (Int?, Int?) {
+  found = planner().get("/bicycles/{bicycle}")
+  (found.json_at("station_id").to_int(), found.json_at("van_id").to_int())
+}
+
 pub fn mark(mechanic: TestClient, bicycle: Int, is_broken: Bool) -> Reply {
   mechanic.put("/bicycles/{bicycle}/condition", json.object().put("is_broken", is_broken).finish())
 }

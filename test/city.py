@@ -367,7 +367,8 @@ def drive(city, van, plan):
         picked_up, dropped_off = from_there[:step["pick_up"]], sorted(city.aboard(van) - city.broken)[:step["drop_off"]]
         assert (len(picked_up), len(dropped_off)) == (step["pick_up"], step["drop_off"]), step
         at = NOW - timedelta(seconds=300 - second)
-        call("POST", *city.move(van, station, at, [*picked_up, *collect], [*dropped_off, *unload]))
+        reply = call("POST", *city.move(van, station, at, [*picked_up, *collect], [*dropped_off, *unload]))
+        assert reply["outranked"] == [], reply
         found = call("GET", f"/vans/{van}")
         assert found["working"] + found["broken"] == step["load"], step
 
@@ -389,6 +390,8 @@ def check_plans(city, targets):
     spares = list(range(10**15 - 1000, 10**15))
     call("POST", *city.move(van, None, NOW - timedelta(minutes=9), picked_up=spares))
     call("POST", *city.move(van, None, NOW - timedelta(minutes=8), dropped_off=spares[20:]))
+    again = call("POST", *city.move(van, None, NOW - timedelta(minutes=9), picked_up=spares[::-1]))
+    assert again == {"recorded": 0, "repeats": 1000, "outranked": spares[20:]}
     for bicycle in spares[:3]:
         call("PUT", f"/bicycles/{bicycle}/condition", {"is_broken": True})
         city.broken.add(bicycle)
