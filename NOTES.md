@@ -28,10 +28,12 @@ These are the choices that SPEC.md and the tickets leave open, and the answer fo
     says so.
 13. Leaving a day out never changes where a bicycle is.
 14. A plan keeps its promise. Once a stop at a station with no excess is carried out and reported,
-    and nothing else has changed, its `failures_if_left` has fallen by exactly `failures_saved`.
+    with nothing `outranked` and nothing else changed, its `failures_if_left` has fallen by exactly
+    `failures_saved`.
 15. The largest plan (200 stops, a van of 200, `collect=20`) answers, and doesn't hold up reports.
 16. A count's `sent_by` is the account that last saved it, and no caller can name another.
 17. A plan never changes the working bicycles at a station that has no riders in its replay.
+18. A van move's reply names exactly those of its bicycles that aren't on record where it leaves them.
 
 ## Other rules
 **Tokens**
@@ -44,6 +46,9 @@ These are the choices that SPEC.md and the tickets leave open, and the answer fo
   the first of these wins: one that docks it, a pickup at the depot, a drop-off at the depot, a pickup
   at a station, a departure. Any other tie goes to the higher id, of the station that it's docked at
   or the van that it's on.
+- The record doesn't tell the depot from a ride, since both are at no station and on no van. So a
+  drop-off at the depot isn't `outranked` by a later departure.
+- A move that's sent again under its idempotency key gets its first reply, with `outranked` as it was.
 - A bicycle comes into being with its first report or mark. To remove one that's lost or was
   mistyped, report that a van dropped it off at the depot.
 - Docks report riders only. What a van takes or leaves is the driver's to report, or it would be

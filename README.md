@@ -64,6 +64,10 @@ The last report leaves the broken bicycle at the depot. If it stays aboard, the 
 `?depot=` lists it in `unload`. To ask again on the way, pass `?from=` the next station, leave out
 `depot`, and lower `collect` by those already taken, since the ones aboard don't count toward it.
 
+**A stop's `failures_saved` holds when its move's reply has `outranked` empty,** and the stop has no
+`excess`. `outranked` lists the move's bicycles, lowest first, that aren't on record where it leaves
+them once it's saved, repeats included. "When a plan looks wrong" says how to correct those.
+
 - **Lending.** A plan may leave a station away from its target, so long as it has no more failures
   than if the van had passed by. So a stop may save nobody itself.
 - **A station whose `riders` is 0** for the plan's date, as when it's new or all its days are left
@@ -97,7 +101,7 @@ each dock system, mechanic, surveyor and driver.
 | `POST /rides` | dock | `reports`: up to 1,000 of `station_id`, `bicycle` (its number), `kind` (`departure` or `return`) and `at` |
 | `PUT /bicycles/:number/condition` | mechanic | `is_broken` |
 | `POST /stations/:id/turned-away` | surveyor | `at`, `wanted` (`bicycle` or `dock`) and `people`, up to 10,000 |
-| `POST /vans/:id/moves` | driver, mechanic | `station_id` (null at a depot or workshop), `at`, and up to 1,000 bicycles' numbers in each of `picked_up` and `dropped_off` |
+| `POST /vans/:id/moves` | driver, mechanic | `station_id` (null at a depot or workshop), `at`, and up to 1,000 bicycles' numbers in each of `picked_up` and `dropped_off`. Gives `recorded`, `repeats` and `outranked` |
 | `GET /stations`, `/stations/:id` | any | `available`, `broken`, `free_docks` and `excess` |
 | `GET /targets`, `/stations/:id/target` | any | The `target`, and the failures at each starting level. Takes `?date=` |
 | `GET /vans/:id/plan` | any | The `depot`, and each stop's `pick_up`, `drop_off`, `collect`, and the `load` after it. Takes `?depot=`, `?collect=`, `?date=`, and `?from=` a station part of the way along |
@@ -149,6 +153,11 @@ replayed. **A fault that stays under the limit is replayed as demand.**
   `at` than the mistake. One with the same `at` is recorded, but may lose. At one instant, the first
   of these wins: a report that docks the bicycle, a pickup at the depot, a drop-off at the depot, a
   pickup at a station, a departure. Then the higher id does.
+- **A move with bicycles in `outranked`** was saved, but another report of them is later, or wins the
+  tie. Perhaps a dock's clock is fast. If they're still where the move left them, send it again for
+  those bicycles, with an `at` later than that report's, until `outranked` is `[]`. No report can be
+  over five minutes ahead, so it's enough to wait that long and use the time then. If the van has
+  moved them since, send its latest move instead. If a rider has taken one, the record is right.
 - **A bicycle that's on record at a station but isn't there** stays in the plans until it's reported
   as dropped off at the depot. Send `POST /vans/:id/moves` with a null `station_id`, and its number
   in `dropped_off`. `GET /bicycles?station_id=` lists those on record.
@@ -214,6 +223,7 @@ Checked by the database at run time, whoever writes, and tested by sending it su
 Only tested:
 - Saving each report as it was sent, when they come late, twice or at once, and the SQL that counts
   the bicycles at a station or on a van, and finds the broken ones.
+- That a van move's `outranked` has just its bicycles that are on record somewhere else.
 - Reading a plan's options, and that the same records and request give the same plan.
 - Where a day begins, even across a change of the clocks, which days are comparable, and the SQL
   that reads their rides and counts in order, and stops at a day's 10,001st.

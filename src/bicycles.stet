@@ -16,7 +16,7 @@ pub fn add_routes(edit router: http.Router<Bearer>) {
   router.change("PUT /bicycles/:number/condition", set_condition)
 }
 
-data Bicycle is Row { number: Int, is_broken: Bool, station_id: Int?, van_id: Int? }
+pub data Bicycle is Row { number: Int, is_broken: Bool, station_id: Int?, van_id: Int? }
 Bicycle is Json { writes_null = true }
 
 data Filter is http.Query { station_id: Int? = none, van_id: Int? = none, is_broken: Bool? = none }
@@ -31,6 +31,11 @@ fn list_bicycles(_: SignedIn<Bearer>, filter: Filter, paging: Paging) -> Page<Bi
 
 fn show_bicycle(_: SignedIn<Bearer>, number: Int) -> Bicycle {
   error.found(db.one<Bicycle>("select * from {access.bicycles()} where number = {number}"))
+}
+
+// These are in no order.
+pub fn find_all(edit tx: Tx, numbers: [Int]) -> List<Bicycle> {
+  tx.all<Bicycle>("select * from {access.bicycles()} where number = any({numbers})")
 }
 
 // These two return numbers in no order. Asked for the lowest few, Postgres may go through every

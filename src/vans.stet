@@ -7,6 +7,7 @@ import server/http { Created, SignedIn }
 import server/row_ids { Id }
 import server/verbs { Verbs }
 import ./access { Bearer, Crew, Planner, Vans }
+import ./bicycles
 import ./database { Paging }
 import ./loading { Capacity }
 import ./movements { BicycleNumber, Movement, Recorded }
@@ -91,8 +92,11 @@ data Move is Json {
   dropped_off: Bicycles = [],
 }
 
+// `outranked` has the move's bicycles that other reports have left somewhere else, lowest first.
+data MoveRecorded is Json { recorded: Int, repeats: Int, outranked: List<Int> }
+
 // A move has already happened, so it's recorded even if it doesn't match the plan or the stock.
-fn report_move(crew: Crew, edit tx: Tx, id: Int, move: Move) -> Recorded {
+fn report_move(crew: Crew, edit tx: Tx, id: Int, move: Move) -> MoveRecorded {
   check_exists(edit tx, id)
   station_id = error.check_field("station_id", move.station_id, "is needed, and is null at a depot")
   if move.picked_up.first_where(number => move.dropped_off.has(number)) is some(number) {
@@ -115,5 +119,15 @@ fn report_move(crew: Crew, edit tx: Tx, id: Int, move: Move) -> Recorded {
     van_id: id,
   })
 
-  movements.record(edit tx, access.ledger_for_van_moves(crew), pickups + drop_offs)
+  moved = pickups + drop_offs
+  Recorded { recorded, repeats } =
+    movements.record(edit tx, access.ledger_for_van_moves(crew), moved)
+
+  on_record = bicycles.find_all(edit tx, moved.map(each => Int(each.bicycle)))
+  elsewhere = on_record.filter(bicycle => {
+    if move.picked_up.any(number => number == bicycle.number) { return bicycle.van_id != id }
+    bicycle.station_id != station_id or bicycle.van_id is not none
+  })
+
+  MoveRecorded { recorded, repeats, outranked: elsewhere.map(bicycle => bicycle.number).sorted() }
 }
