@@ -34,9 +34,11 @@ These are the choices that SPEC.md and the tickets leave open, and the answer fo
 16. A count's `sent_by` is the account that last saved it, and no caller can name another.
 17. A plan never changes the working bicycles at a station that has no riders in its replay.
 18. A van move's reply names exactly those of its bicycles that aren't on record where it leaves them.
+19. A mistyped option is refused, and never answered as if it weren't there.
 
 ## Other rules
-**Tokens**
+**Requests**
+- A route that takes no options, such as `GET /stations/:id`, ignores its query.
 - Ending or replacing a token waits for the writes that it's in the middle of, and those are saved.
 - A request that's sent again under its idempotency key gets 401 once its token has ended, even if
   the first one was saved.
@@ -102,7 +104,7 @@ These are the choices that SPEC.md and the tickets leave open, and the answer fo
 - The plan is the one with the fewest failures, then the most collected, then the least moving of
   working bicycles, the depot's included, and then the smallest pickup at the depot. The same records
   and request give the same plan.
-- An empty `?depot=` or `?collect=` gets 400, as does a number that doesn't fit in 64 bits.
+- A `?depot=` that doesn't fit in 64 bits gets 400.
 - A van with more bicycles on record than it holds gets no plan, even at the depot, until the
   drop-offs are reported.
 - The dock advice replays both kinds of day, each from its own best level, as if the vans always

@@ -117,8 +117,12 @@ each dock system, mechanic, surveyor and driver.
 | `POST`, `DELETE /accounts/:id/token` | planner | Gives a new token in place of the last, or ends it. Account 1 gets 409, since its token is `ADMIN_TOKEN` |
 
 Times are RFC 3339. Failures are totals over all the days replayed. A list gives up to 100 `items`,
-and a `next` to pass as `?after=`. A write may carry an `Idempotency-Key` header. A refusal is JSON
-with an `error`.
+or up to `?limit=`, and a `next` to pass as `?after=`. A write may carry an `Idempotency-Key` header.
+A refusal is JSON with an `error`.
+
+On plans, targets, the dock advice and the lists, an option that the route doesn't take gets 400,
+with an `error` that names it. So does an empty value, except that an empty `after` gives the first
+page.
 
 Once a planner is told that a token is ended or replaced, a request with it saves nothing more and
 gets 401, on any copy and however early it began. That includes a replay that's waiting for its
@@ -224,7 +228,8 @@ Only tested:
 - Saving each report as it was sent, when they come late, twice or at once, and the SQL that counts
   the bicycles at a station or on a van, and finds the broken ones.
 - That a van move's `outranked` has just its bicycles that are on record somewhere else.
-- Reading a plan's options, and that the same records and request give the same plan.
+- Reading a route's options, and refusing those that are mistyped or empty.
+- That the same records and request give the same plan.
 - Where a day begins, even across a change of the clocks, which days are comparable, and the SQL
   that reads their rides and counts in order, and stops at a day's 10,001st.
 - That the reports of a day that's left out are kept, and move their bicycles.

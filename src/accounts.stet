@@ -9,6 +9,7 @@ import server/row
 import server/verbs { Verbs }
 import ./access { Bearer, Planner, Role }
 import ./database { Paging }
+import ./options { Only }
 
 pub fn add_routes(edit router: http.Router<Bearer>) {
   router.read("GET /accounts", list_accounts)
@@ -21,7 +22,7 @@ pub fn add_routes(edit router: http.Router<Bearer>) {
 
 data Account is Json, Row { id: Int, name: Text, role: Role }
 
-fn list_accounts(planner: Staff<Bearer>, paging: Paging) -> Page<Account> {
+fn list_accounts(planner: Staff<Bearer>, _: Only<Paging>, paging: Paging) -> Page<Account> {
   db.page<Account>(access.accounts(planner), "id", paging.page())
 }
 

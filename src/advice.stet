@@ -7,6 +7,7 @@ import ./access { Bearer }
 import ./days { Kind }
 import ./demand { Day }
 import ./history { PastDay }
+import ./options { Only }
 import ./replay
 import ./stations { Station }
 import ./turns
@@ -85,7 +86,12 @@ fn ranked(prospects: [Prospect]) -> List<Prospect> {
   prospects.sorted_by(each => (-each.failures_saved, each.station_id))
 }
 
-fn rank_stations(planner: Staff<Bearer>, edit tx: Tx, question: Question) -> Advice {
+fn rank_stations(
+  planner: Staff<Bearer>,
+  edit tx: Tx,
+  _: Only<Question>,
+  question: Question,
+) -> Advice {
   access.check_token(edit tx, http.caller_of_staff(planner))
   recent = history.recent_days(edit tx)
   prospects = tx.all<Station>("select * from {stations.rows()} every_station")

@@ -9,6 +9,7 @@ import server/verbs { Verbs }
 import ./access { Bearer, Mechanic }
 import ./database { Paging }
 import ./movements { BicycleNumber }
+import ./options { Only }
 
 pub fn add_routes(edit router: http.Router<Bearer>) {
   router.read("GET /bicycles", list_bicycles)
@@ -21,7 +22,12 @@ Bicycle is Json { writes_null = true }
 
 data Filter is http.Query { station_id: Int? = none, van_id: Int? = none, is_broken: Bool? = none }
 
-fn list_bicycles(_: SignedIn<Bearer>, filter: Filter, paging: Paging) -> Page<Bicycle> {
+fn list_bicycles(
+  _: SignedIn<Bearer>,
+  _: Only<(Filter, Paging)>,
+  filter: Filter,
+  paging: Paging,
+) -> Page<Bicycle> {
   var rows = access.bicycles()
   if filter.station_id is some(id) { rows = rows.where("station_id = {id}") }
   if filter.van_id is some(id) { rows = rows.where("van_id = {id}") }

@@ -10,6 +10,7 @@ import ./bicycles
 import ./demand { Day }
 import ./history { Morning, MorningView }
 import ./loading { Cargo, Choice, Options, Quota, Stop }
+import ./options { Only }
 import ./replay
 import ./stations { Station }
 import ./turns
@@ -363,6 +364,7 @@ fn show_plan(
   by: SignedIn<Bearer>,
   request: http.Request,
   id: Int,
+  _: Only<(Wanted, Options)>,
   wanted: Wanted,
   options: Options,
 ) -> PlanView {

@@ -8,6 +8,7 @@ import server/row_ids { Id }
 import server/verbs { Verbs }
 import ./access { Bearer, Planner, Stations }
 import ./database { Paging }
+import ./options { Only }
 import ./stock { Docks, Stock }
 
 pub fn add_routes(edit router: http.Router<Bearer>) {
@@ -98,7 +99,12 @@ fn Station.view(self) -> StationView {
   }
 }
 
-fn list_stations(_: SignedIn<Bearer>, edit tx: Tx, paging: Paging) -> Page<StationView> {
+fn list_stations(
+  _: SignedIn<Bearer>,
+  edit tx: Tx,
+  _: Only<Paging>,
+  paging: Paging,
+) -> Page<StationView> {
   claim if succeeds {
     any Tx.page<Station>(_, _, _, _) returned page {
       result.items.size == page.items.size

@@ -8,6 +8,7 @@ import ./access { Bearer, Surveyor }
 import ./database { Paging }
 import ./demand { People, Wanted }
 import ./movements
+import ./options { Only }
 import ./stations
 
 pub fn add_routes(edit router: http.Router<Bearer>) {
@@ -43,6 +44,7 @@ fn list_counts(
   reader: MaybeStaff<Bearer>,
   edit tx: Tx,
   id: Int,
+  _: Only<Paging>,
   paging: Paging,
 ) -> Page<CountView> {
   // Only planners can tell who has an account, so nobody else is shown a sender.

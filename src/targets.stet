@@ -7,6 +7,7 @@ import ./access { Bearer }
 import ./database { Paging }
 import ./demand { Day }
 import ./history { Morning, MorningView }
+import ./options { Only }
 import ./replay
 import ./stations { Station }
 import ./turns
@@ -80,7 +81,7 @@ data When is http.Query { date: Date? = none }
 
 data OneTarget is Json { morning: MorningView, station: Target }
 
-fn show_target(by: SignedIn<Bearer>, edit tx: Tx, id: Int, when: When) -> OneTarget {
+fn show_target(by: SignedIn<Bearer>, edit tx: Tx, id: Int, _: Only<When>, when: When) -> OneTarget {
   claim if succeeds {
     any stations.find(_, asked) returned station {
       any history.morning(_, date) returned morning {
@@ -98,7 +99,13 @@ fn show_target(by: SignedIn<Bearer>, edit tx: Tx, id: Int, when: When) -> OneTar
 data Targets { morning: MorningView, items: List<Target>, next: Text? }
 Targets is Json { writes_null = true }
 
-fn list_targets(by: SignedIn<Bearer>, edit tx: Tx, when: When, paging: Paging) -> Targets {
+fn list_targets(
+  by: SignedIn<Bearer>,
+  edit tx: Tx,
+  _: Only<(When, Paging)>,
+  when: When,
+  paging: Paging,
+) -> Targets {
   claim if succeeds {
     any Tx.page<Station>(_, _, _, _) returned page {
       any history.morning(_, date) returned morning {

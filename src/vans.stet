@@ -11,6 +11,7 @@ import ./bicycles
 import ./database { Paging }
 import ./loading { Capacity }
 import ./movements { BicycleNumber, Movement, Recorded }
+import ./options { Only }
 import ./stations { Name }
 
 pub fn add_routes(edit router: http.Router<Bearer>) {
@@ -47,7 +48,7 @@ pub fn check_exists(edit tx: Tx, id: Int) {
   _ = error.found(tx.one<Int>("select id from {access.vans()} where id = {id}"))
 }
 
-fn list_vans(_: SignedIn<Bearer>, edit tx: Tx, paging: Paging) -> Page<Van> {
+fn list_vans(_: SignedIn<Bearer>, edit tx: Tx, _: Only<Paging>, paging: Paging) -> Page<Van> {
   tx.page<Van>(rows(), "id", paging.page())
 }
 
