@@ -342,6 +342,41 @@ test "a driver is told that a dock's fast clock has undone a pickup, and can cor
   })
 }
 
+// ## Records that are in doubt
+
+fn excess_by_stop(query: Str = "") -> List<Int> {
+  [0, 1].map(i => plan(query).int_at("stops.{i}.excess"))
+}
+
+test "a stop shows that its station has more bicycles on record than docks" {
+  with_town(() => {
+    put_at(quay, numbered(1, 14))
+    found_full(quay, 3)
+    expect stops() == [Stop { pick_up: 3, load: 3, failures_saved: 3 }, Stop { load: 3 }]
+    expect excess_by_stop() == [4, 0]
+
+    _ = planner().patch("/stations/{quay}", `{"docks":0}`)
+    expect stops() == [Stop {}, Stop {}] and excess_by_stop() == [14, 0]
+  })
+}
+
+test "a stop shows why nothing is collected, until the false bicycle is taken off the record" {
+  with_town(() => {
+    put_at(quay, numbered(11, 10) + [1])
+    mark_broken(numbered(11, 10))
+    found_empty(quay, 5)
+
+    query = "?depot=20&collect=20"
+    expect depot(query) == Depot {} and stops(query) == [Stop {}, Stop {}]
+    expect excess_by_stop(query) == [1, 0]
+
+    _ = move_van(planner(), van, none, "2027-03-01T08:00", dropped_off: [1])
+    expect depot(query) == Depot { pick_up: 5, load: 5 } and excess_by_stop(query) == [0, 0]
+    expect stops(query)[0]
+      == Stop { collect: numbered(11, 10), drop_off: 5, load: 10, failures_saved: 5 }
+  })
+}
+
 // ## Refusals
 
 test "an option that's out of range or isn't a whole number is refused" {
