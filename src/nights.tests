@@ -377,6 +377,36 @@ test "a stop shows why nothing is collected, until the false bicycle is taken of
   })
 }
 
+type Few = Int where 0 <= it <= 4
+
+test "a stop has its station's excess, and with none it saves what it said" (
+  docks: Few,
+  working: Few,
+  broken: Few,
+  people: Few,
+  quota: Few,
+) {
+  set_time_limit(5m)
+  with_town(quay_docks: docks, () => {
+    put_at(quay, numbered(1, working) + numbered(11, broken))
+    mark_broken(numbered(11, broken))
+    found_full(quay, people)
+
+    (stop, excess) = (stops("?collect={quota}")[0], excess_by_stop("?collect={quota}")[0])
+    expect excess == planner().get("/stations/{quay}").int_at("excess")
+
+    before = failures_if_left(quay)
+    _ = move_van(
+      planner(),
+      van,
+      quay,
+      one_time,
+      picked_up: numbered(1, stop.pick_up) + stop.collect,
+    )
+    expect excess > 0 or before - failures_if_left(quay) == stop.failures_saved
+  })
+}
+
 // ## Refusals
 
 test "an option that's out of range or isn't a whole number is refused" {

@@ -345,6 +345,7 @@ def check_plan(city, targets, van, capacity, route, spare=None, quota=0):
         left = available - stop["pick_up"] + stop["drop_off"]
         working, collected = working + available - left, collected + collect
         assert (stop["available"], stop["target"]) == (available, targets[station][0]), stop
+        assert stop["excess"] == max(len(city.docked(station)) - city.docks[station], 0), stop
         assert riders > 0 or stop["pick_up"] == stop["drop_off"] == 0, stop
         assert stop["collect"] == city.collectable(station)[:collect], stop
         assert working >= 0 and stop["load"] == working + broken + collected <= capacity, stop
@@ -375,10 +376,10 @@ def drive(city, van, plan):
     report(None, 0, plan["depot"], list(range(10**14, 10**14 + CAPACITY)), unload=plan["depot"]["unload"])
     for second, stop in enumerate(plan["stops"], 1):
         station = stop["station_id"]
-        before, had_excess = failures_if_left(station), city.has_excess(station)
+        before = failures_if_left(station)
         report(station, second, stop, sorted(city.docked(station) - city.broken), collect=stop["collect"])
         saved = before - failures_if_left(station)
-        assert saved >= 0 if had_excess else saved == stop["failures_saved"], stop
+        assert saved >= 0 if stop["excess"] else saved == stop["failures_saved"], stop
 
 
 def check_plans(city, targets):
