@@ -1,11 +1,7 @@
 # Notes
 
 ## Open questions
-These are the choices that SPEC.md and the tickets leave open, and the answer for now.
-
-- **Should anyone but a planner see who sent a count?** No. The ticket gives each count a `sent_by`,
-  but every role may read that list, and only planners may tell who has an account (rule 8). So the
-  others get the list without that field, even for their own counts. Showing it means changing rule 8.
+None.
 
 ## What must always hold
 1. A station's stock follows from the rides and van moves, in whatever order they're reported, and a
@@ -18,7 +14,8 @@ These are the choices that SPEC.md and the tickets leave open, and the answer fo
 6. Only those whose job it is can report a ride, a van move, a broken bicycle or a count.
 7. No station is worse off for a van's planned visit, and no other plan that the rules allow turns
    away fewer riders.
-8. Only planners can tell who has an account. A token is shown once, and is never stored.
+8. Only planners can tell who has an account, so only they see a count's `sent_by`. A token is shown
+   once, and is never stored.
 9. However many replays one account asks for, reports are still saved and others get their plans.
 10. Once a planner is told that a token is ended or replaced, nothing more is saved with it, and no
     replay starts for it. A request with it gets 401, however early it began, though a read that's
@@ -27,7 +24,7 @@ These are the choices that SPEC.md and the tickets leave open, and the answer fo
 12. A day is left out only when that station has over 10,000 entries in it, and the reply always
     says so.
 13. Leaving a day out never changes where a bicycle is.
-14. A plan keeps its promise. Once a stop at a station with no excess is carried out and reported,
+14. A plan keeps its promise. Once a stop whose `excess` is 0 is carried out and reported,
     with nothing `outranked` and nothing else changed, its `failures_if_left` has fallen by exactly
     `failures_saved`.
 15. The largest plan (200 stops, a van of 200, `collect=20`) answers, and doesn't hold up reports.

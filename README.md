@@ -104,7 +104,7 @@ each dock system, mechanic, surveyor and driver.
 | `POST /vans/:id/moves` | driver, mechanic | `station_id` (null at a depot or workshop), `at`, and up to 1,000 bicycles' numbers in each of `picked_up` and `dropped_off`. Gives `recorded`, `repeats` and `outranked` |
 | `GET /stations`, `/stations/:id` | any | `available`, `broken`, `free_docks` and `excess` |
 | `GET /targets`, `/stations/:id/target` | any | The `target`, and the failures at each starting level. Takes `?date=` |
-| `GET /vans/:id/plan` | any | The `depot`, and each stop's `pick_up`, `drop_off`, `collect`, and the `load` after it. Takes `?depot=`, `?collect=`, `?date=`, and `?from=` a station part of the way along |
+| `GET /vans/:id/plan` | any | The `depot`, and each stop's `pick_up`, `drop_off`, `collect`, the `load` after it, and its station's `excess` before it. Takes `?depot=`, `?collect=`, `?date=`, and `?from=` a station part of the way along |
 | `GET /dock-advice` | planner | Every station, by the failures that `?extra_docks=` more (5 unless given) would save |
 | `GET /bicycles`, `/bicycles/:number` | any | Where each is. Takes `?station_id=`, `?van_id=` and `?is_broken=` |
 | `GET /stations/:id/turned-away` | any | The counts, latest first. Only a planner also gets each one's `sent_by` |
@@ -150,6 +150,11 @@ replayed. **A fault that stays under the limit is replayed as demand.**
 ## When a plan looks wrong
 - **A driver who's still out after 05:00** passes `?date=` with today's date. Without it the plan is
   for tomorrow, which may be another kind of day.
+- **A stop whose `excess` isn't 0** has that many more bicycles on record than docks, so its record is
+  in doubt. It may save fewer than it says, and collects nothing. Compare the bicycles that are there
+  with `GET /bicycles?station_id=`, report each that's missing as dropped off at the depot (below),
+  and ask again with `?from=` that station. If they're all there, tell a planner that its `docks` is
+  too low.
 - **To ask about a count,** a planner finds it in `GET /stations/:id/turned-away`. Its `sent_by` has
   the `id` and `name` of the account that last saved it, or is null if that was before senders were
   kept. Other roles get the list without `sent_by`, since only planners may tell who has an account.
@@ -181,7 +186,7 @@ Proved, for every input:
   of that station's riders. No level that fits beside the broken bicycles has fewer than the target,
   and none with as few takes less moving.
 - **Plans** (`GET /vans/:id/plan`). The stops are the rest of the van's route, in order, each with
-  its station's target.
+  its station's target and `excess`.
   - The load starts as what's on the van, and stays between zero and its capacity. The depot takes
     all the broken bicycles, and gives no more than it can spare.
   - No stop picks up more than is available, drops off more than there are free docks for, counting
@@ -194,9 +199,10 @@ Proved, for every input:
   - Of the plans that keep to these rules, it has the fewest failures, then the most collected, then
     the least moving, and then the smallest pickup at the depot.
   - Once a station has the bicycles that its stop leaves, a replay of the same days has exactly
-    `failures_saved` fewer failures. That reporting the move gives it those is only tested.
-  - **Those last three take a station with excess to be just full.** On record, its extra bicycles
-    refill the docks that the van empties, so its stop may save fewer than it says, or nobody.
+    `failures_saved` fewer failures. That reporting the move gives it those, if nothing is
+    `outranked`, is only tested.
+  - **Those last three take a stop whose `excess` isn't 0 to be just full.** On record, its extra bicycles
+    refill the docks that the van empties, so it may save fewer than it says, or nobody.
 - **Days.** Given a station's entries in order of time, a day with up to 10,000 is replayed with all
   of its own and no others. A day with more is left out, and only such days are listed as left out.
   A target, a stop and a station in the dock advice each show their own station's list.

@@ -30,6 +30,7 @@ data StopView {
   station_id: Int,
   name: Text,
   available: Int,
+  excess: Int,
   target: Int,
   pick_up: Int,
   drop_off: Int,
@@ -106,13 +107,13 @@ spec fn failures_if_left(station: Station, days: [Day]) -> Int {
   replay.failures_over(days, station.unblocked_docks(), station.available())
 }
 
-// Once the stop is carried out at a station with no excess, the same days have just as many fewer
-// failures as the stop said.
+// Once a stop that shows no excess is carried out, the same days have just as many fewer failures
+// as the stop said.
 spec fn keeps_its_promise(stop: StopView, ahead: Ahead, quota: Int) -> Bool {
   was = ahead.station
   every days: List<Day>, now: Station {
     if is_replay_of(ahead, days, quota)
-        and was.working + was.broken <= was.docks
+        and stop.excess == 0
         and now.docks == was.docks
         and now.working == was.working - stop.pick_up + stop.drop_off
         and now.broken == was.broken - stop.collect.size {
@@ -137,6 +138,12 @@ fn plan_view(records: Records, options: Options) -> PlanView {
       and stop.available == ahead[i].station.available()
       and stop.target == ahead[i].target
       and stop.days_left_out == ahead[i].left_out
+  }
+
+  // A stop shows how many of its station's bicycles have no dock.
+  claim every i, stop in result.stops {
+    station = ahead[i].station
+    stop.excess == max(station.working + station.broken - station.docks, 0)
   }
 
   // At the depot, the broken bicycles come off, and it gives no more than it can spare.
@@ -230,6 +237,7 @@ fn stop_view(ahead: Ahead, step: loading.Step) -> StopView {
     station_id: ahead.station.id,
     name: ahead.station.name,
     available,
+    excess: ahead.station.excess(),
     target: ahead.target,
     pick_up: step.pick_up,
     drop_off: step.drop_off,
@@ -285,8 +293,7 @@ fn look_ahead(edit tx: Tx, station: Station, morning: Morning, quota: Quota) -> 
   }
 
   (stock, past) = (station.stock(), history.visits(edit tx, station.id, morning.comparable))
-  has_excess = station.working + station.broken > station.docks
-  most = if has_excess { 0 } else { min(station.broken, quota) }
+  most = if station.excess() > 0 { 0 } else { min(station.broken, quota) }
   failures = List.filled_by(most + 1, n => replay.failures_by_level(stock.room() + n, past.days))
   Ahead {
     station,

@@ -33,7 +33,7 @@ test "a driver who follows the plan leaves each station at its target" {
     _ = assign_route(van, [quay, hill])
     expect quantities(van) == [[quay, 4, 0, 4], [hill, 0, 3, 1]]
     expect driver.get("/vans/{van}/plan").json_at("stops.0")
-      == `{"station_id":2,"name":"Quay","available":6,"target":2,"pick_up":4,"drop_off":0,"collect":[],"load":4,"failures_saved":4,"days_left_out":[]}`
+      == `{"station_id":2,"name":"Quay","available":6,"excess":0,"target":2,"pick_up":4,"drop_off":0,"collect":[],"load":4,"failures_saved":4,"days_left_out":[]}`
     expect quantities(van, "?date=2027-03-06") == [[quay, 0, 0, 0], [hill, 0, 0, 0]]
 
     _ = move_van(driver, van, quay, "2027-03-01T08:30", picked_up: [1, 2, 3, 4])

@@ -33,6 +33,9 @@ pub spec fn Station.unblocked_docks_with(self, extra: Int) -> Int {
 
 pub fn Station.stock(self) -> Stock { stock.fill(@docks, @working, @broken) }
 
+// The bicycles on record that there's no dock for.
+pub fn Station.excess(self) -> Int { max(@working + @broken - @docks, 0) }
+
 pub fn rows() -> sql.Rows<Station> {
   """
     select station.id, station.name, station.docks, docked.working, docked.broken
@@ -65,7 +68,7 @@ data StationView is Json {
   available: Int,
   broken: Int,
   free_docks: Int,
-  excess: Int,  // bicycles on record that there's no dock for
+  excess: Int,
 }
 
 spec fn shows(view: StationView, station: Station) -> Bool {
@@ -95,7 +98,7 @@ fn Station.view(self) -> StationView {
     available,
     broken,
     free_docks: free,
-    excess: @working + @broken - available - broken,
+    excess: @excess(),
   }
 }
 
