@@ -79,6 +79,19 @@ test "a token that's replaced while its request is held back doesn't end the new
   })
 }
 
+test "a request that's held back is saved if it's only someone else's token that has ended" {
+  pause = each(1s, 5s)
+  with_server(() => {
+    _ = (hire(:mechanic), hire(:mechanic))
+    held = hold(new_token(2), "PUT /bicycles/1/condition", `{"is_broken":true}`, () => {
+      expect planner().delete("/accounts/3/token").status() == 204
+      wait(pause)
+    })
+
+    expect held.status() == 200 and planner().get("/bicycles/1").json_at("is_broken") == "true"
+  })
+}
+
 test "a planner can replace their own token, and end it" {
   with_server(() => {
     replaced = hire(:planner).post("/accounts/2/token", "")
