@@ -1,7 +1,12 @@
 # Notes
 
 ## Open questions
-None.
+These are the choices that SPEC.md and the tickets leave open, and the answer for now.
+
+- **Is a drop-off at the depot `outranked` by a later departure?** No. Either leaves the bicycle at no
+  station and on no van, so its place on record is the same.
+- **Should a move that's retried under its idempotency key get a fresh `outranked`?** No. It gets its
+  first reply, as any write does. Sent again with no key or a new one, it gets today's.
 
 ## What must always hold
 1. A station's stock follows from the rides and van moves, in whatever order they're reported, and a
@@ -24,9 +29,9 @@ None.
 12. A day is left out only when that station has over 10,000 entries in it, and the reply always
     says so.
 13. Leaving a day out never changes where a bicycle is.
-14. A plan keeps its promise. Once a stop whose `excess` is 0 is carried out and reported,
-    with nothing `outranked` and nothing else changed, its `failures_if_left` has fallen by exactly
-    `failures_saved`.
+14. A plan keeps its promise. Once a stop whose `excess` is 0 is carried out and reported, with
+    nothing `outranked` and nothing else changed, its station's `failures_if_left` has fallen by
+    exactly `failures_saved`.
 15. The largest plan (200 stops, a van of 200, `collect=20`) answers, and doesn't hold up reports.
 16. A count's `sent_by` is the account that last saved it, and no caller can name another.
 17. A plan never changes the working bicycles at a station that has no riders in its replay.
@@ -45,9 +50,6 @@ None.
   the first of these wins: one that docks it, a pickup at the depot, a drop-off at the depot, a pickup
   at a station, a departure. Any other tie goes to the higher id, of the station that it's docked at
   or the van that it's on.
-- The record doesn't tell the depot from a ride, since both are at no station and on no van. So a
-  drop-off at the depot isn't `outranked` by a later departure.
-- A move that's sent again under its idempotency key gets its first reply, with `outranked` as it was.
 - A bicycle comes into being with its first report or mark. To remove one that's lost or was
   mistyped, report that a van dropped it off at the depot.
 - Docks report riders only. What a van takes or leaves is the driver's to report, or it would be

@@ -201,8 +201,8 @@ Proved, for every input:
   - Once a station has the bicycles that its stop leaves, a replay of the same days has exactly
     `failures_saved` fewer failures. That reporting the move gives it those, if nothing is
     `outranked`, is only tested.
-  - **Those last three take a stop whose `excess` isn't 0 to be just full.** On record, its extra bicycles
-    refill the docks that the van empties, so it may save fewer than it says, or nobody.
+  - **Those last three take a stop whose `excess` isn't 0 to be just full.** On record, its extra
+    bicycles refill the docks that the van empties, so it may save fewer than it says, or nobody.
 - **Days.** Given a station's entries in order of time, a day with up to 10,000 is replayed with all
   of its own and no others. A day with more is left out, and only such days are listed as left out.
   A target, a stop and a station in the dock advice each show their own station's list.
