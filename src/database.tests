@@ -3,9 +3,9 @@ import keys
 import sql
 import server/scenarios
 import server/test_db
-import ./main
 import ./scenes {
   assign_route, move_van, new_station, new_van, planner, report_rides, ride, stock_of, with_server,
+  with_saved,
 }
 
 with scenarios, Keys, keys.KeyChecks = scenes.server_keys()
@@ -148,7 +148,6 @@ test "the database keeps a report for good, even one that no longer places its b
   })
 }
 
-// The first eleven migrations came before the rules.
 test "a database that's already in use takes on the rules" {
   rows: [Sql] = [
     "insert into station (name, docks) values ('Quay', 5), ('Hill', 5)",
@@ -161,16 +160,10 @@ test "a database that's already in use takes on the rules" {
       """,
   ]
 
-  test_db.run(
-    main.main,
-    Migrations.steps[..11],
-    settings: ["CITY_TIME_ZONE=UTC"],
-    inserts: rows,
-    () => {
-      expect stock_of(2) == (1, 0, 4)
-      expect outcome("update bicycle set station_id = 1 where number = 1") == misplaced
-    },
-  )
+  with_saved(rows, :before_rules, () => {
+    expect stock_of(2) == (1, 0, 4)
+    expect outcome("update bicycle set station_id = 1 where number = 1") == misplaced
+  })
 }
 
 test "a token that was stored for the admin is ended, and everyone else's is kept" {
@@ -179,15 +172,9 @@ test "a token that was stored for the admin is ended, and everyone else's is kep
     "insert into account (name, role, token_hash) values ('Ann', 'planner', 'second')",
   ]
 
-  test_db.run(
-    main.main,
-    Migrations.steps[..14],
-    settings: ["CITY_TIME_ZONE=UTC"],
-    inserts: rows,
-    () => {
-      expect test_db.rows("select name from account where token_hash is not null") == [["Ann"]]
-      expect outcome("update account set token_hash = 'third' where id = 1")
-        == "admin_has_no_stored_token"
-    },
-  )
+  with_saved(rows, :before_admin_token_ended, () => {
+    expect test_db.rows("select name from account where token_hash is not null") == [["Ann"]]
+    expect outcome("update account set token_hash = 'third' where id = 1")
+      == "admin_has_no_stored_token"
+  })
 }

@@ -20,8 +20,8 @@ test "a day is shorter or longer when the clocks change" {
 }
 
 test "every hour of a year falls within its own day" {
-  city =
-    tzdata.load(each("Europe/Paris", "America/Santiago", "Pacific/Chatham")) else panic("known")
+  city = tzdata.load(each("UTC", "Europe/Paris", "America/Santiago", "Pacific/Chatham"))
+    else panic("known")
   for hour in 0..365 * 24 {
     at = utc("2027-01-01T00:00:00") + 1h * hour
     date = day_of(city, at)

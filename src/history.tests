@@ -4,13 +4,10 @@ import json
 import keys
 import sql
 import time
-import server/db { Schema }
 import server/scenarios { Reply }
-import server/test_db
-import ./database
-import ./main
 import ./scenes {
   assign_route, count_turned_away, mark, move_van, new_van, planner, report_rides, ride, stock_of,
+  with_saved,
 }
 
 with scenarios, Keys, keys.KeyChecks = scenes.server_keys()
@@ -32,18 +29,12 @@ fn with_town(reports: [Sql] = [], scene: fn()) {
   ]
   rows.extend(reports)
 
-  test_db.run(
-    main.main,
-    database.Migrations.steps[..11],
-    settings: ["CITY_TIME_ZONE=Europe/Paris"],
-    inserts: rows,
-    () => {
-      expect assign_route(new_van("Blue", 10), [quay, hill]).status() == 200
-      expect move_van(planner(), van, none, "2027-03-01T08:00", [1, 2, 3, 4]).status() == 200
-      found_empty(hill, "{day_a}T07:00", 4)
-      scene()
-    },
-  )
+  with_saved(rows, :before_rules, () => {
+    expect assign_route(new_van("Blue", 10), [quay, hill]).status() == 200
+    expect move_van(planner(), van, none, "2027-03-01T08:00", [1, 2, 3, 4]).status() == 200
+    found_empty(hill, "{day_a}T07:00", 4)
+    scene()
+  })
 }
 
 fn found_empty(station_id: Int, at: Str, people: Int) {

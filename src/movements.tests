@@ -3,14 +3,11 @@
 import json
 import keys
 import sql
-import server/db { Schema }
 import server/scenarios
 import server/test_db
-import ./database
-import ./main
 import ./scenes {
   mark, move_van, new_station, new_van, place_of, planner, report_rides, ride, stock_of,
-  with_server,
+  with_server, with_saved,
 }
 
 with scenarios, Keys, keys.KeyChecks = scenes.server_keys()
@@ -188,7 +185,7 @@ fn Told.insert(self) -> Sql {
     """
 }
 
-// The first eleven migrations have the tables, and no rule that would refuse these one at a time.
+// The database's rules would refuse these reports one at a time, so they're saved before those.
 test "every tie that an older build saved is settled in the same way" {
   set_time_limit(5m)
   told = every_tie()
@@ -205,11 +202,5 @@ test "every tie that an older build saved is settled in the same way" {
       order by docked_at desc nulls last, loaded_on desc nulls last limit 1)
     """)
 
-  test_db.run(
-    main.main,
-    database.Migrations.steps[..11],
-    settings: ["CITY_TIME_ZONE=UTC"],
-    inserts: rows,
-    () => check_places(told),
-  )
+  with_saved(rows, :before_rules, () => check_places(told))
 }

@@ -2,6 +2,7 @@
 // The clock starts on Monday 2027-03-01, just after 09:00 UTC, and the city is an hour ahead.
 import json
 import keys { FakeKeys }
+import sql
 import server/db { Schema }
 import server/scenarios { Reply, TestClient, as_user, connect_to, write }
 import server/test_db
@@ -16,14 +17,27 @@ pub fn server_keys() -> FakeKeys {
   FakeKeys.with_keys([("DATABASE_URL", "".bytes), ("ADMIN_TOKEN", admin_token.bytes)])
 }
 
-pub fn with_server(scene: fn()) {
+// The databases that older builds left, by how many migrations they had run. The server runs the
+// rest as it starts.
+pub table DatabaseAge      | migrations: Size {
+  before_rules             | 11  // It has every table, and none of the rules about reports.
+  before_admin_token_ended | 14
+  before_senders           | 15
+  current                  | database.Migrations.steps.size
+}
+
+// Starts the server on a database that already has these rows.
+pub fn with_saved(rows: [Sql], age: DatabaseAge = :current, scene: fn()) {
   test_db.run(
     main.main,
-    database.Migrations.steps,
+    database.Migrations.steps[..age.migrations],
     settings: ["CITY_TIME_ZONE=Europe/Paris"],
+    inserts: rows,
     scene,
   )
 }
+
+pub fn with_server(scene: fn()) { with_saved([], scene) }
 
 pub fn with_token(name: Str, token: Str) -> TestClient {
   as_user(name).with_header("authorization", "Bearer {token}")

@@ -1,12 +1,10 @@
 import keys
 import tasks
-import server/db { Schema }
 import server/scenarios { Reply, TestClient, anonymous }
-import server/test_db
 import server/two_worlds
-import ./database
-import ./main
-import ./scenes { count_turned_away, hire, hire_named, new_station, planner, stock_of, with_server }
+import ./scenes {
+  count_turned_away, hire, hire_named, new_station, planner, stock_of, with_server, with_saved,
+}
 
 with scenarios, Keys, keys.KeyChecks = scenes.server_keys()
 
@@ -160,23 +158,17 @@ test "a count from before senders were kept has none until it's replaced" {
     "insert into turned_away values (1, '2027-02-24T08:00Z', 'bicycle', 5)",
   ]
 
-  test_db.run(
-    main.main,
-    database.Migrations.steps[..15],
-    settings: ["CITY_TIME_ZONE=Europe/Paris"],
-    inserts: rows,
-    () => {
-      (ann, ben) = (hire_named("Ann", :surveyor), hire_named("Ben", :surveyor))
-      expect on_record() == [(5, "null")]
-      expect not ann.get(quays_counts).contains("sent_by")
-      target = planner().get("/stations/1/target")
-      expect target.int_at("station.target") == 5
+  with_saved(rows, :before_senders, () => {
+    (ann, ben) = (hire_named("Ann", :surveyor), hire_named("Ben", :surveyor))
+    expect on_record() == [(5, "null")]
+    expect not ann.get(quays_counts).contains("sent_by")
+    target = planner().get("/stations/1/target")
+    expect target.int_at("station.target") == 5
 
-      _ = send(ben, 5)
-      expect on_record() == [(5, by_ben)]
-      expect planner().get("/stations/1/target").body == target.body
-    },
-  )
+    _ = send(ben, 5)
+    expect on_record() == [(5, by_ben)]
+    expect planner().get("/stations/1/target").body == target.body
+  })
 }
 
 test "everyone else gets a planner's pages, without the senders" {

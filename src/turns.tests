@@ -3,12 +3,10 @@
 import keys
 import sql
 import tasks
-import server/db { Schema }
 import server/scenarios { set_peer, wait }
-import server/test_db
-import ./database
-import ./main
-import ./scenes { count_turned_away, hire, mark, move_van, new_token, planner, report_rides, ride }
+import ./scenes {
+  count_turned_away, hire, mark, move_van, new_token, planner, report_rides, ride, with_saved,
+}
 
 with scenarios, Keys, keys.KeyChecks = scenes.server_keys()
 
@@ -20,13 +18,7 @@ fn with_city(scene: fn()) {
     "insert into stop (station_id, van_id, position) select id, 1, id - 1 from station",
   ]
 
-  test_db.run(
-    main.main,
-    database.Migrations.steps,
-    settings: ["CITY_TIME_ZONE=UTC"],
-    inserts: rows,
-    scene,
-  )
+  with_saved(rows, scene)
 }
 
 test "a ride is recorded while planners wait for the dock advice" {
