@@ -1,6 +1,7 @@
 import keys
 import server/scenarios
-import ./scenes { count_turned_away, mark, new_station, planner, report_rides, ride, with_server }
+import ./scenes { mark, new_station, planner, report_rides, ride, with_server }
+import ./town { found_empty, found_full }
 
 with scenarios, Keys, keys.KeyChecks = scenes.server_keys()
 
@@ -14,18 +15,16 @@ fn ranking(query: Str = "") -> List<List<Int>> {
   })
 }
 
-fn crowd(station_id: Int, date: Str, wanted: Str, people: Int) {
-  expect count_turned_away(planner(), station_id, "{date}T07:00", wanted, people).status() == 200
-}
-
 test "stations are ranked by the riders that the docks would save, not by their failures" {
   with_server(() => {
     expect ranking() == []
     (calm, stadium, school) =
       (new_station("Calm", 4), new_station("Stadium", 4), new_station("School", 4))
-    crowd(calm, "2027-02-24", "bicycle", 4)
-    crowd(stadium, "2027-02-27", "dock", 100)
-    for date in ["2027-02-23", "2027-02-24", "2027-02-25"] { crowd(school, date, "bicycle", 6) }
+    found_empty(calm, 4, "2027-02-24T07:00")
+    found_full(stadium, 100, "2027-02-27T07:00")
+    for date in ["2027-02-23", "2027-02-24", "2027-02-25"] {
+      found_empty(school, 6, "{date}T07:00")
+    }
 
     expect ranking() == [[school, 6, 6], [stadium, 96, 5], [calm, 0, 0]]
     expect ranking("?extra_docks=10") == [[stadium, 96, 10], [school, 6, 6], [calm, 0, 0]]
@@ -36,8 +35,8 @@ test "stations are ranked by the riders that the docks would save, not by their 
 test "a station that a van can prepare for each kind of day needs no docks, until one is blocked" {
   with_server(() => {
     park = new_station("Park", 4)
-    crowd(park, "2027-02-24", "bicycle", 4)
-    crowd(park, "2027-02-27", "dock", 4)
+    found_empty(park, 4, "2027-02-24T07:00")
+    found_full(park, 4, "2027-02-27T07:00")
     expect ranking() == [[park, 0, 0]]
 
     _ = report_rides(planner(), [ride(park, 1, "return", "2027-03-01T08:00")])
@@ -55,7 +54,7 @@ test "new docks save nobody if the station's broken bicycles would take them all
       _ = mark(planner(), bicycle, true)
     }
 
-    crowd(quay, "2027-02-24", "bicycle", 10)
+    found_empty(quay, 10, "2027-02-24T07:00")
     _ = planner().patch("/stations/{quay}", `{"docks":1}`)
     expect ranking("?extra_docks=3") == [[quay, 10, 0]]
     expect ranking("?extra_docks=5") == [[quay, 10, 2]]

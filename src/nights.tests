@@ -1,75 +1,15 @@
-// Whole nights, as a driver sees them. Unless a test says otherwise, Quay and Hill have ten docks
-// each and are empty, and the van holds ten, is empty, and visits Quay and then Hill.
-import json
+// Whole nights in the town, as a driver sees them.
 import keys
-import server/scenarios { Reply }
+import server/scenarios
 import ./scenes {
-  assign_route, count_turned_away, hire, mark, move_van, new_station, new_van, place_of, planner,
-  report_rides, ride, stock_of, with_server,
+  assign_route, hire, mark, move_van, new_van, place_of, planner, report_rides, ride, stock_of,
+}
+import ./town {
+  Depot, Stop, day_b, depot, failures_if_left, found_empty, found_full, hill, mark_broken, numbered,
+  plan, put_aboard, put_at, quay, stops, van, with_town,
 }
 
 with scenarios, Keys, keys.KeyChecks = scenes.server_keys()
-
-const quay = 1
-const hill = 2
-const van = 1
-
-// Two comparable days.
-const day_a: Str = "2027-02-22"
-const day_b: Str = "2027-02-24"
-
-fn with_town(capacity: Int = 10, quay_docks: Int = 10, scene: fn()) {
-  with_server(() => {
-    stations: List<Int> = [new_station("Quay", quay_docks), new_station("Hill", 10)]
-    expect assign_route(new_van("Blue", capacity), stations).status() == 200
-    scene()
-  })
-}
-
-fn numbered(first: Int, count: Size) -> List<Int> { List.filled_by(count, i => first + i) }
-
-fn put_at(station_id: Int, bicycles: List<Int>) {
-  reply = move_van(planner(), van, station_id, "2027-03-01T07:00", dropped_off: bicycles)
-  expect reply.status() == 200
-}
-
-fn put_aboard(bicycles: List<Int>) {
-  expect move_van(planner(), van, none, "2027-03-01T07:00", picked_up: bicycles).status() == 200
-}
-
-fn mark_broken(bicycles: [Int]) {
-  for bicycle in bicycles { expect mark(planner(), bicycle, true).status() == 200 }
-}
-
-fn found_empty(station_id: Int, people: Int, days: [Str] = [day_a]) {
-  for day in days {
-    expect count_turned_away(planner(), station_id, "{day}T07:00", "bicycle", people).status()
-      == 200
-  }
-}
-
-fn found_full(station_id: Int, people: Int) {
-  expect count_turned_away(planner(), station_id, "{day_a}T07:00", "dock", people).status() == 200
-}
-
-fn plan(query: Str = "") -> Reply { planner().get("/vans/{van}/plan{query}") }
-
-data Stop {
-  pick_up: Int = 0,
-  drop_off: Int = 0,
-  collect: List<Int> = [],
-  load: Int = 0,
-  failures_saved: Int = 0,
-}
-
-Stop is json.Json
-
-fn stops(query: Str = "") -> List<Stop> { json.decode<List<Stop>>(plan(query).json_at("stops")) }
-
-data Depot { unload: List<Int> = [], pick_up: Int = 0, drop_off: Int = 0, load: Int = 0 }
-Depot is json.Json
-
-fn depot(query: Str) -> Depot { json.decode<Depot>(plan(query).json_at("depot")) }
 
 // ## Lending
 
@@ -93,7 +33,8 @@ test "a station keeps the bicycles that it needs, even if they'd save more elsew
   with_town(() => {
     put_at(quay, numbered(1, 6))
     found_empty(quay, 4)
-    found_empty(hill, 8, [day_a, day_b])
+    found_empty(hill, 8)
+    found_empty(hill, 8, "{day_b}T07:00")
 
     expect stops() == [Stop { pick_up: 2, load: 2 }, Stop { drop_off: 2, failures_saved: 4 }]
   })
@@ -139,8 +80,10 @@ test "a new station keeps its bicycles until it has a rider, and a count of nobo
 test "only a rider on a day like the plan's lets a station lend" {
   with_town(() => {
     put_at(quay, numbered(1, 6))
-    found_empty(hill, 8, [day_a, "2027-02-27"])
-    found_empty(quay, 1, ["2027-02-27", "2027-01-29"])  // a Saturday, and a Friday too long ago
+    found_empty(hill, 8)
+    found_empty(hill, 8, "2027-02-27T07:00")
+    found_empty(quay, 1, "2027-02-27T07:00")  // a Saturday
+    found_empty(quay, 1, "2027-01-29T07:00")  // a Friday too long ago
 
     expect stops() == [Stop {}, Stop {}]
     expect stops("?date=2027-03-06")
@@ -170,10 +113,6 @@ test "a full van doesn't swap a working bicycle for a broken one where there are
 }
 
 // ## Broken bicycles
-
-fn failures_if_left(station_id: Int) -> Int {
-  planner().get("/stations/{station_id}/target").int_at("station.failures_if_left")
-}
 
 test "a full van swaps working bicycles for broken ones, and saves what it said it would" {
   with_town(capacity: 2, quay_docks: 2, () => {
@@ -244,7 +183,8 @@ test "the depot takes the broken bicycles, and gives what it can spare" {
     put_aboard([32, 31])
     mark_broken([32, 31])
     found_empty(quay, 3)
-    found_empty(hill, 5, [day_a, day_b])
+    found_empty(hill, 5)
+    found_empty(hill, 5, "{day_b}T07:00")
 
     expect plan("?depot=20").int_at("starting_load") == 2
     expect depot("?depot=20") == Depot { unload: [31, 32], pick_up: 8, load: 8 }

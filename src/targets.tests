@@ -1,26 +1,17 @@
 import keys
 import time
-import server/scenarios { Reply, day, kill, start, wait }
-import ./scenes {
-  count_turned_away, mark, move_van, new_station, new_van, planner, report_rides, ride, with_server,
-}
+import server/scenarios { day, kill, start, wait }
+import ./scenes { mark, move_van, new_station, new_van, planner, report_rides, ride, with_server }
+import ./town { found_empty, found_full, target }
 
 with scenarios, Keys, keys.KeyChecks = scenes.server_keys()
-
-fn target(station_id: Int, query: Str = "") -> Reply {
-  planner().get("/stations/{station_id}/target{query}")
-}
-
-fn want_bicycles(station_id: Int, at: Str, people: Int) {
-  expect count_turned_away(planner(), station_id, at, "bicycle", people).status() == 200
-}
 
 test "rides and people who were turned away are replayed in order, and van moves aren't" {
   with_server(() => {
     (quay, van) = (new_station("Quay", 5), new_van("Blue", 9))
-    _ = count_turned_away(planner(), quay, "2027-02-24T17:00", "dock", 4)
+    found_full(quay, 4, "2027-02-24T17:00")
     _ = report_rides(planner(), [ride(quay, 1, "return", "2027-02-24T16:00")])
-    want_bicycles(quay, "2027-02-24T07:30", 2)
+    found_empty(quay, 2, "2027-02-24T07:30")
     _ = report_rides(planner(), [ride(quay, 2, "departure", "2027-02-24T07:00")])
     _ = move_van(planner(), van, quay, "2027-02-24T12:00", picked_up: [7, 8, 9])
 
@@ -40,9 +31,9 @@ test "rides and people who were turned away are replayed in order, and van moves
 test "only days of the same kind are replayed, and a holiday is a rest day" {
   with_server(() => {
     quay = new_station("Quay", 9)
-    want_bicycles(quay, "2027-02-24T07:00", 7)  // a Wednesday
-    want_bicycles(quay, "2027-02-25T07:00", 5)
-    want_bicycles(quay, "2027-02-27T12:00", 2)  // a Saturday
+    found_empty(quay, 7, "2027-02-24T07:00")  // a Wednesday
+    found_empty(quay, 5, "2027-02-25T07:00")
+    found_empty(quay, 2, "2027-02-27T12:00")  // a Saturday
     expect target(quay).text_at("morning.date") == "2027-03-02"
     expect target(quay).int_at("morning.days_replayed.size") == 20
     expect target(quay).int_at("station.target") == 7
@@ -61,12 +52,12 @@ test "only days of the same kind are replayed, and a holiday is a rest day" {
 test "the replay covers the last 28 whole days, each from five in the morning" {
   with_server(() => {
     quay = new_station("Quay", 9)
-    want_bicycles(quay, "2027-02-01T03:59", 1)  // the Sunday before the first day
-    want_bicycles(quay, "2027-02-01T04:00", 2)
-    want_bicycles(quay, "2027-02-27T03:59", 4)  // still Friday
-    want_bicycles(quay, "2027-02-27T04:00", 8)
-    want_bicycles(quay, "2027-03-01T03:59", 16)  // still Sunday
-    want_bicycles(quay, "2027-03-01T04:00", 32)  // today
+    found_empty(quay, 1, "2027-02-01T03:59")  // the Sunday before the first day
+    found_empty(quay, 2, "2027-02-01T04:00")
+    found_empty(quay, 4, "2027-02-27T03:59")  // still Friday
+    found_empty(quay, 8, "2027-02-27T04:00")
+    found_empty(quay, 16, "2027-03-01T03:59")  // still Sunday
+    found_empty(quay, 32, "2027-03-01T04:00")  // today
     expect target(quay).int_at("station.riders") == 2 + 4
     expect target(quay, "?date=2027-03-06").int_at("station.riders") == 8 + 16
 
@@ -95,8 +86,8 @@ test "days are parted at five in the morning on both sides of a change of the cl
     skip_days(days_later)  // to the Tuesday after
     for number, morning in [saturday, sunday, monday] {
       quay = new_station("Quay {number}", 1)
-      want_bicycles(quay, minute_before(morning), 1)
-      want_bicycles(quay, morning, 2)
+      found_empty(quay, 1, minute_before(morning))
+      found_empty(quay, 2, morning)
     }
 
     working = planner().get("/targets")
@@ -124,7 +115,7 @@ test "a return and a departure at the same instant serve each other at an empty 
 test "every station has a target, and one with no history stays as it is" {
   with_server(() => {
     (quay, hill, van) = (new_station("Quay", 9), new_station("Hill", 9), new_van("Blue", 9))
-    want_bicycles(quay, "2027-02-24T07:00", 4)
+    found_empty(quay, 4, "2027-02-24T07:00")
     _ = move_van(planner(), van, hill, "2027-03-01T02:00", dropped_off: [1, 2])
 
     first = planner().get("/targets?limit=1")
