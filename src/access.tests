@@ -10,6 +10,7 @@ import ./scenes {
   assign_route, count_turned_away, hire, hold, mark, move_van, new_station, new_token, new_van,
   planner, report_rides, ride, with_server, with_token,
 }
+import ./town { put_at, quay, with_town }
 
 with scenarios, Keys, keys.KeyChecks = scenes.server_keys()
 
@@ -36,7 +37,7 @@ fn every_route() -> List<Case> {
     Case { route: "POST /accounts", allowed: [], body: `{"name":"Ann","role":"planner"}` },
     Case { route: "POST /accounts/2/token", allowed: [] },
     Case { route: "DELETE /accounts/2/token", allowed: [] },
-    Case { route: "POST /stations", allowed: [], body: `{"name":"Hill","docks":5}` },
+    Case { route: "POST /stations", allowed: [], body: `{"name":"Pier","docks":5}` },
     Case { route: "PATCH /stations/1", allowed: [], body: `{"docks":6}` },
     Case { route: "POST /vans", allowed: [], body: `{"name":"Red","capacity":5}` },
     Case { route: "PATCH /vans/1", allowed: [], body: `{"capacity":6}` },
@@ -67,8 +68,8 @@ fn every_route() -> List<Case> {
 }
 
 test "each route is open to the roles whose job it is, and to nobody else" {
-  with_server(() => {
-    _ = (new_station("Quay", 5), new_van("Blue", 5), hire(:dock))  // Account 2 sends nothing.
+  with_town(() => {
+    _ = hire(:dock)  // Account 2 sends nothing.
     clients = Role.all.map(role => hire(role))
     for case in every_route() {
       (method, rest) = case.route.cut(' ')
@@ -113,13 +114,6 @@ const sample_options: [(Str, Str)] = [
   ("is_broken", "true"),
 ]
 
-fn with_small_city(scene: fn()) {
-  with_server(() => {
-    _ = (assign_route(new_van("Blue", 5), [new_station("Quay", 5)]), mark(planner(), 1, true))
-    scene()
-  })
-}
-
 fn Case.ask(self, query: Str, client: TestClient? = none) -> Reply {
   (client else planner()).get("{@route.trim_prefix("GET ")}?{query}")
 }
@@ -129,7 +123,7 @@ fn is_refusal_of(reply: Reply, name: Str) -> Bool {
 }
 
 test "a route takes its own options, with a value each, and refuses any other by name" {
-  with_small_city(() => {
+  with_town(() => {
     for case in every_route().filter(case => not case.options.is_empty()) {
       for (name, value) in sample_options {
         is_taken = case.options.has(name)
@@ -155,7 +149,8 @@ test "a route takes its own options, with a value each, and refuses any other by
 
 // So a route that reads a query can't be left out of the test above.
 test "a route that's listed with no options has none" {
-  with_small_city(() => {
+  with_town(() => {
+    put_at(quay, [1])
     nonsense = sample_options.map(((name, _)) => "{name}=nonsense").join("&")
     for case in every_route()
         .filter(case => case.route.starts_with("GET") and case.options.is_empty()) {
@@ -173,7 +168,7 @@ test "an option with any letter left out, added or changed is refused" (
   set_time_limit(5m)
   cases = every_route().filter(case => not case.options.is_empty())
   case = cases[Int(choice) % cases.size]
-  with_small_city(() => {
+  with_town(() => {
     own = sample_options.filter(((name, _)) => case.options.has(name))
     for (name, value) in own {
       cut = Int(at) % name.size
@@ -188,7 +183,7 @@ test "an option with any letter left out, added or changed is refused" (
 }
 
 test "a caller who may not use a route is told that, whatever its options" {
-  with_small_city(() => {
+  with_town(() => {
     driver = hire(:driver)
     for case in every_route().filter(case => not case.options.is_empty()) {
       expect case.ask("typo=1", anonymous()).status() == 401
@@ -205,8 +200,11 @@ fn every_write() -> List<Case> {
 }
 
 // Account 2 sends nothing, and account 3 is about to lose its token.
-fn add_leaver(role: Role) {
-  _ = (new_station("Quay", 5), new_van("Blue", 5), hire(:dock), hire(role))
+fn with_leaver(role: Role, scene: fn()) {
+  with_town(() => {
+    _ = (hire(:dock), hire(role))
+    scene()
+  })
 }
 
 fn take_token_away(is_replacing: Bool) {
@@ -221,8 +219,7 @@ fn take_token_away(is_replacing: Bool) {
 test "no route takes a token that was ended or replaced after the request began" {
   (is_replacing, pause) = (each(false, true), each(1s, 5s))
   role = each(Role.all)
-  with_server(() => {
-    add_leaver(role)
+  with_leaver(role, () => {
     for case in every_route().filter(case => role is :planner or case.allowed.has(role)) {
       var rows = test_db.read_rows()
       held = hold(new_token(3), case.route, "{case.body} ", () => {
@@ -238,8 +235,7 @@ test "no route takes a token that was ended or replaced after the request began"
 }
 
 test "a request that's sent again under its key gets no reply once its token is ended" {
-  with_server(() => {
-    add_leaver(:planner)
+  with_leaver(:planner, () => {
     for i, case in every_write() {
       (token, body, key) = (new_token(3), "{case.body} ", "idempotency-key: the-key-of-case-{i}")
       first = hold(token, case.route, body, [key], () => {})
@@ -295,8 +291,7 @@ test "a write is saved before a planner is told that its token has ended, or not
   writes = every_write()
   case = writes[Int(choice) % writes.size]
   (method, path) = case.route.cut(' ')
-  with_server(() => {
-    add_leaver(:planner)
+  with_leaver(:planner, () => {
     race_with_end(Duration.from_ms(write_at), Duration.from_ms(end_at), is_replacing, leaver => {
       leaver.call(method, path else panic("each route has a path"), case.body)
     })
@@ -305,11 +300,10 @@ test "a write is saved before a planner is told that its token has ended, or not
 
 test "no ride is saved after its token has ended, at whichever of its steps that happens" {
   is_replacing = each(false, true)
-  with_server(() => {
-    add_leaver(:dock)
+  with_leaver(:dock, () => {
     for step in 1..=30 {
       race_with_end(50ms, 5ms * step, is_replacing, dock => {
-        report_rides(dock, [ride(1, step, "return", "2027-03-01T08:00")])
+        report_rides(dock, [ride(quay, step, "return", "2027-03-01T08:00")])
       })
     }
 
@@ -329,12 +323,12 @@ const open_reads: List<Text> = [
 fn set_up(name: Str) -> Customer {
   (dock, mechanic, surveyor, driver) =
     (hire(:dock), hire(:mechanic), hire(:surveyor), hire(:driver))
-  (quay, van) = (new_station("{name} quay", 2), new_van("{name} van", 2))
-  _ = report_rides(dock, [ride(quay, 1, "return", "2027-02-24T06:00")])
-  _ = move_van(driver, van, quay, "2027-02-24T07:00", picked_up: [2], dropped_off: [3])
+  (station_id, van_id) = (new_station("{name} quay", 2), new_van("{name} van", 2))
+  _ = report_rides(dock, [ride(station_id, 1, "return", "2027-02-24T06:00")])
+  _ = move_van(driver, van_id, station_id, "2027-02-24T07:00", picked_up: [2], dropped_off: [3])
   _ = mark(mechanic, 3, true)
-  _ = count_turned_away(surveyor, quay, "2027-02-24T08:00", "dock", 1)
-  _ = assign_route(van, [quay])
+  _ = count_turned_away(surveyor, station_id, "2027-02-24T08:00", "dock", 1)
+  _ = assign_route(van_id, [station_id])
   _ = planner().put("/calendar/2027-03-02", `{"kind":"working"}`)
 
   others = [dock, mechanic, surveyor, driver]

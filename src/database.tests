@@ -4,18 +4,20 @@ import sql
 import server/scenarios
 import server/test_db
 import ./scenes {
-  assign_route, move_van, new_station, new_van, planner, report_rides, ride, stock_of, with_server,
-  with_saved,
+  assign_route, move_van, new_van, planner, report_rides, ride, stock_of, with_saved,
 }
+import ./town { put_aboard, quay, van, with_town }
 
 with scenarios, Keys, keys.KeyChecks = scenes.server_keys()
 
-// Bicycle 1 is at station 1, bicycle 2 is on van 1, and that van's route is station 1.
-fn small_city() {
-  _ = (new_station("Quay", 5), new_station("Hill", 5), new_van("Blue", 5), new_van("Red", 5))
-  expect report_rides(planner(), [ride(1, 1, "return", "2027-03-01T08:00")]).status() == 200
-  expect move_van(planner(), 1, none, "2027-03-01T08:00", picked_up: [2]).status() == 200
-  expect assign_route(1, [1]).status() == 200
+// Bicycle 1 is at Quay, and bicycle 2 is on the van, which only visits Quay. Van 2 has no route.
+fn with_two_bicycles(scene: fn()) {
+  with_town(() => {
+    expect report_rides(planner(), [ride(quay, 1, "return", "2027-03-01T08:00")]).status() == 200
+    put_aboard([2])
+    expect assign_route(van, [quay]).status() == 200 and new_van("Red", 10) == 2
+    scene()
+  })
 }
 
 // The name of the constraint or rule that refused the statement, or "saved".
@@ -32,8 +34,7 @@ fn outcome(statement: sql.Statement) -> Text {
 }
 
 test "the database refuses a bicycle in two places" {
-  with_server(() => {
-    small_city()
+  with_two_bicycles(() => {
     expect outcome("update bicycle set van_id = 1 where number = 1") == "in_one_place"
     expect outcome("update bicycle set station_id = 1 where number = 2") == "in_one_place"
     expect outcome("insert into bicycle (number, station_id) values (1, 2)") == "bicycle_pkey"
@@ -41,8 +42,7 @@ test "the database refuses a bicycle in two places" {
 }
 
 test "the database refuses a station on two routes, or twice on one" {
-  with_server(() => {
-    small_city()
+  with_two_bicycles(() => {
     expect outcome("insert into stop (station_id, van_id, position) values (1, 2, 0)")
       == "stop_pkey"
     expect outcome("insert into stop (station_id, van_id, position) values (1, 1, 1)")
@@ -56,8 +56,7 @@ test "the database refuses a station on two routes, or twice on one" {
 // A ride has no van, and a move at the depot has no station. A plain unique key would let those
 // nulls through.
 test "the database refuses a report that's stored twice" {
-  with_server(() => {
-    small_city()
+  with_two_bicycles(() => {
     for bicycle in [1, 2] {
       expect outcome("""
         insert into movement (bicycle, at, kind, station_id, van_id)
@@ -70,8 +69,7 @@ test "the database refuses a report that's stored twice" {
 
 // The replay takes every report without a van for a ride.
 test "the database refuses a ride with a van, and a van move without one" {
-  with_server(() => {
-    small_city()
+  with_two_bicycles(() => {
     cases: List<(Str, Int?, Int?)> = [
       ("return", 1, 1),
       ("departure", none, none),
@@ -91,8 +89,7 @@ test "the database refuses a ride with a van, and a van move without one" {
 const misplaced: Str = "bicycle_is_where_reports_leave_it"
 
 test "the database refuses a place that no report gives" {
-  with_server(() => {
-    small_city()
+  with_two_bicycles(() => {
     expect outcome("update bicycle set station_id = 2 where number = 1") == misplaced
     expect outcome("update bicycle set station_id = null where number = 1") == misplaced
     expect outcome("update bicycle set van_id = 2 where number = 2") == misplaced
@@ -111,8 +108,7 @@ fn add_report(time: Str, kind: Str, station_id: Int?, van_id: Int? = none) -> Te
 }
 
 test "the database refuses a latest report that leaves its bicycle's place behind" {
-  with_server(() => {
-    small_city()
+  with_two_bicycles(() => {
     expect add_report("08:01", "departure", 1) == misplaced
     expect add_report("08:01", "return", 2) == misplaced
     expect add_report("08:01", "pickup", 1, van_id: 1) == misplaced
@@ -123,13 +119,12 @@ test "the database refuses a latest report that leaves its bicycle's place behin
     expect add_report("07:59", "return", 2) == "saved"
     expect add_report("08:00", "departure", 2) == "saved"
     expect add_report("08:00", "pickup", 1, van_id: 2) == "saved"
-    expect stock_of(1) == (1, 0, 4)
+    expect stock_of(quay) == (1, 0, 9)
   })
 }
 
 test "the database refuses a report that wins a tie by its kind, and leaves the place behind" {
-  with_server(() => {
-    small_city()
+  with_two_bicycles(() => {
     expect move_van(planner(), 2, 1, "2027-03-01T08:30", picked_up: [1]).status() == 200
     expect add_report("08:30", "drop_off", none, van_id: 1) == misplaced
     expect add_report("08:30", "pickup", none, van_id: 1) == misplaced
@@ -139,8 +134,7 @@ test "the database refuses a report that wins a tie by its kind, and leaves the 
 }
 
 test "the database keeps a report for good, even one that no longer places its bicycle" {
-  with_server(() => {
-    small_city()
+  with_two_bicycles(() => {
     expect add_report("07:00", "departure", 2) == "saved"
     expect outcome("update movement set station_id = 1 where kind = 'departure'")
       == "report_is_never_changed"

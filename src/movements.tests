@@ -6,11 +6,18 @@ import sql
 import server/scenarios
 import server/test_db
 import ./scenes {
-  mark, move_van, new_station, new_van, place_of, planner, report_rides, ride, stock_of,
-  with_server, with_saved,
+  mark, move_van, new_van, place_of, planner, report_rides, ride, stock_of, with_saved,
 }
+import ./town { with_town }
 
 with scenarios, Keys, keys.KeyChecks = scenes.server_keys()
+
+fn with_two_vans(scene: fn()) {
+  with_town(capacity: 2, quay_docks: 2, hill_docks: 2, () => {
+    _ = new_van("Red", 2)
+    scene()
+  })
+}
 
 type Few = Int where 1 <= it <= 2
 type Hour = Int where 1 <= it <= 3
@@ -68,8 +75,7 @@ fn Told.send(self) -> Int {
 
 test "each bicycle is where its latest report leaves it" (actions: Actions) {
   set_time_limit(5m)
-  with_server(() => {
-    _ = (new_station("Quay", 2), new_station("Hill", 2), new_van("Blue", 2), new_van("Red", 2))
+  with_two_vans(() => {
     var told = List<Told>(), is_broken = [false; 3]
     for action in actions {
       match action {
@@ -91,10 +97,10 @@ test "each bicycle is where its latest report leaves it" (actions: Actions) {
       broken = docked.count(bicycle => is_broken[bicycle])
       expect stock_of(id) == (docked.size - broken, broken, 2 - docked.size)
 
-      (aboard, van) =
+      (aboard, shown) =
         ([1, 2].filter(bicycle => places[bicycle].1 == id), planner().get("/vans/{id}"))
-      expect van.int_at("working") == aboard.count(bicycle => not is_broken[bicycle])
-      expect van.int_at("broken") == aboard.count(bicycle => is_broken[bicycle])
+      expect shown.int_at("working") == aboard.count(bicycle => not is_broken[bicycle])
+      expect shown.int_at("broken") == aboard.count(bicycle => is_broken[bicycle])
     }
   })
 }
@@ -111,8 +117,7 @@ test "a van move's reply names just its bicycles that aren't on record where it 
   is_loaded: [Bool; 2],
 ) {
   set_time_limit(5m)
-  with_server(() => {
-    _ = (new_station("Quay", 2), new_station("Hill", 2), new_van("Blue", 2), new_van("Red", 2))
+  with_two_vans(() => {
     for (bicycle, when, what) in earlier { _ = Told { bicycle, hour: when, what }.send() }
 
     bicycles = listed.map(bicycle => Int(bicycle))
@@ -164,8 +169,7 @@ fn check_places(told: [Told]) {
 
 test "every tie between two reports is settled by their kinds, whichever comes first" {
   set_time_limit(5m)
-  with_server(() => {
-    _ = (new_station("Quay", 2), new_station("Hill", 2), new_van("Blue", 2), new_van("Red", 2))
+  with_two_vans(() => {
     for report in every_tie() { expect report.send() == 1 }
     check_places(every_tie())
   })
