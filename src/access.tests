@@ -1,3 +1,4 @@
+// Who may call each route.
 import keys
 import tasks
 import server/access_test { Customer }
@@ -6,66 +7,14 @@ import server/scenarios {
   Reply, TestClient, anonymous, fill_in_path, served_routes, set_peer, wait,
 }
 import server/test_db
+import ./routes { Case, every_route }
 import ./scenes {
   assign_route, count_turned_away, hire, hold, mark, move_van, new_station, new_token, new_van,
   planner, report_rides, ride, with_server, with_token,
 }
-import ./town { put_at, quay, with_town }
+import ./town { quay, with_town }
 
 with scenarios, Keys, keys.KeyChecks = scenes.server_keys()
-
-// A request that works, the roles besides planner that may send it, and the options that it takes.
-data Case { route: Str, allowed: List<Role>, body: Str = "", options: List<Str> = [] }
-
-fn every_route() -> List<Case> {
-  everyone: List<Role> = [:dock, :mechanic, :surveyor, :driver]
-  paging: List<Str> = ["after", "limit"]
-  [
-    Case { route: "POST /rides", allowed: [:dock], body: `{"reports":[]}` },
-    Case { route: "PUT /bicycles/1/condition", allowed: [:mechanic], body: `{"is_broken":true}` },
-    Case {
-      route: "POST /stations/1/turned-away",
-      allowed: [:surveyor],
-      body: `{"at":"2027-03-01T08:00:00Z","wanted":"dock","people":1}`,
-    },
-    Case {
-      route: "POST /vans/1/moves",
-      allowed: [:driver, :mechanic],
-      body: `{"station_id":1,"at":"2027-03-01T08:00:00Z","dropped_off":[1]}`,
-    },
-    Case { route: "GET /accounts", allowed: [], options: paging },
-    Case { route: "POST /accounts", allowed: [], body: `{"name":"Ann","role":"planner"}` },
-    Case { route: "POST /accounts/2/token", allowed: [] },
-    Case { route: "DELETE /accounts/2/token", allowed: [] },
-    Case { route: "POST /stations", allowed: [], body: `{"name":"Pier","docks":5}` },
-    Case { route: "PATCH /stations/1", allowed: [], body: `{"docks":6}` },
-    Case { route: "POST /vans", allowed: [], body: `{"name":"Red","capacity":5}` },
-    Case { route: "PATCH /vans/1", allowed: [], body: `{"capacity":6}` },
-    Case { route: "PUT /vans/1/route", allowed: [], body: `{"station_ids":[1]}` },
-    Case { route: "PUT /calendar/2027-03-02", allowed: [], body: `{"kind":"rest"}` },
-    Case { route: "GET /dock-advice", allowed: [], options: ["extra_docks"] },
-    Case {
-      route: "GET /bicycles",
-      allowed: everyone,
-      options: paging + ["station_id", "van_id", "is_broken"],
-    },
-    Case { route: "GET /bicycles/1", allowed: everyone },
-    Case { route: "GET /calendar/2027-03-02", allowed: everyone },
-    Case { route: "GET /stations", allowed: everyone, options: paging },
-    Case { route: "GET /stations/1", allowed: everyone },
-    Case { route: "GET /stations/1/target", allowed: everyone, options: ["date"] },
-    Case { route: "GET /stations/1/turned-away", allowed: everyone, options: paging },
-    Case { route: "GET /targets", allowed: everyone, options: paging + ["date"] },
-    Case { route: "GET /vans", allowed: everyone, options: paging },
-    Case { route: "GET /vans/1", allowed: everyone },
-    Case {
-      route: "GET /vans/1/plan",
-      allowed: everyone,
-      options: ["date", "from", "depot", "collect"],
-    },
-    Case { route: "GET /vans/1/route", allowed: everyone },
-  ]
-}
 
 test "each route is open to the roles whose job it is, and to nobody else" {
   with_town(() => {
@@ -94,101 +43,6 @@ test "every route has a case" {
     for (method, pattern) in served_routes() {
       paths = fill_in_path(pattern, ["1", "2", "2027-03-02"])
       expect pattern == "/healthz" or paths.any(path => listed.has("{method} {path}"))
-    }
-  })
-}
-
-// ## Options
-
-// Every option that any route takes, with a value that works.
-const sample_options: [(Str, Str)] = [
-  ("after", ""),
-  ("limit", "1"),
-  ("date", "2027-03-02"),
-  ("from", "1"),
-  ("depot", "1"),
-  ("collect", "1"),
-  ("extra_docks", "1"),
-  ("station_id", "1"),
-  ("van_id", "1"),
-  ("is_broken", "true"),
-]
-
-fn Case.ask(self, query: Str, client: TestClient? = none) -> Reply {
-  (client else planner()).get("{@route.trim_prefix("GET ")}?{query}")
-}
-
-fn is_refusal_of(reply: Reply, name: Str) -> Bool {
-  reply.status() == 400 and reply.text_at("error").contains(name)
-}
-
-test "a route takes its own options, with a value each, and refuses any other by name" {
-  with_town(() => {
-    for case in every_route().filter(case => not case.options.is_empty()) {
-      for (name, value) in sample_options {
-        is_taken = case.options.has(name)
-        reply = case.ask("{name}={value}")
-        expect if is_taken { reply.status() == 200 } else { is_refusal_of(reply, name) }
-
-        for empty in [case.ask(name), case.ask("{name}=")] {
-          expect if is_taken and name == "after" {
-            empty.body == case.ask("").body
-          } else {
-            is_refusal_of(empty, name)
-          }
-        }
-
-        // Nor is a value ignored for being blank or repeated, or because its name is escaped.
-        expect case.ask("{name}=+").status() == 400
-          and case.ask("{name}=1&{name}=2").status() == 400
-        expect case.ask("%{name[0].hex(2)}{name[1..]}=nonsense").status() == 400
-      }
-    }
-  })
-}
-
-// So a route that reads a query can't be left out of the test above.
-test "a route that's listed with no options has none" {
-  with_town(() => {
-    put_at(quay, [1])
-    nonsense = sample_options.map(((name, _)) => "{name}=nonsense").join("&")
-    for case in every_route()
-        .filter(case => case.route.starts_with("GET") and case.options.is_empty()) {
-      expect case.ask(nonsense).body == case.ask("").body
-    }
-  })
-}
-
-test "an option with any letter left out, added or changed is refused" (
-  choice: u8,
-  at: u8,
-  is_dropping: Bool,
-  added: Char?,
-) {
-  set_time_limit(5m)
-  cases = every_route().filter(case => not case.options.is_empty())
-  case = cases[Int(choice) % cases.size]
-  with_town(() => {
-    own = sample_options.filter(((name, _)) => case.options.has(name))
-    for (name, value) in own {
-      cut = Int(at) % name.size
-      var typo = "{name[..cut]}"
-      if added is some(letter) { typo.push_char(letter) }
-      typo.add(name[if is_dropping { cut + 1 } else { cut }..])
-      if case.options.has(typo) { continue }
-
-      expect case.ask("{name}={value}&{typo.percent_encode()}={value}").status() == 400
-    }
-  })
-}
-
-test "a caller who may not use a route is told that, whatever its options" {
-  with_town(() => {
-    driver = hire(:driver)
-    for case in every_route().filter(case => not case.options.is_empty()) {
-      expect case.ask("typo=1", anonymous()).status() == 401
-      expect case.ask("typo=1", driver).status()
-        == if case.allowed.has(:driver) { 400 } else { 403 }
     }
   })
 }

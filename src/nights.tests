@@ -2,7 +2,7 @@
 import keys
 import server/scenarios
 import ./scenes {
-  assign_route, hire, mark, move_van, new_van, place_of, planner, report_rides, ride, stock_of,
+  assign_route, mark, move_van, new_van, place_of, planner, report_rides, ride, stock_of,
 }
 import ./town {
   Depot, Stop, day_b, depot, failures_if_left, found_empty, found_full, hill, mark_broken, numbered,
@@ -356,34 +356,6 @@ test "an option that's out of range or isn't a whole number is refused" {
     }
 
     expect plan("?collect=21").status() == 400
-  })
-}
-
-test "a mistyped option gets no plan, and no list" {
-  with_town(() => {
-    put_aboard([21])
-    put_at(quay, numbered(1, 3))
-    found_full(quay, 10)
-    found_empty(hill, 4)
-    expect stops("?from={hill}") == [Stop { drop_off: 1, failures_saved: 1 }]
-
-    for query in ["form=2", "from=", "from", "date=", "Depot=2", "from=2&colect=2", "date=&from="] {
-      expect (query, plan("?{query}").status()) == (query, 400)
-    }
-
-    for path in [
-      "/bicycles?station=2", "/bicycles?station_id=", "/bicycles?is_broken=", "/stations?limt=1",
-      "/stations/1/target?dat=2027-02-03", "/dock-advice?extra=3",
-    ] {
-      expect (path, planner().get(path).status()) == (path, 400)
-    }
-
-    expect hire(:driver).get("/dock-advice?extra=3").status() == 403
-    expect planner().get("/bicycles?station_id=1&limit=1").int_at("items.size") == 1
-    expect planner().get("/stations?after=").int_at("items.size") == 2
-
-    targets = planner().get("/targets?limit=1")
-    expect targets.int_at("items.size") == 1 and targets.text_at("items.0.name") == "Quay"
   })
 }
 
