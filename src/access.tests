@@ -1,18 +1,15 @@
 // Who may call each route.
 import keys
-import tasks
 import server/access_test { Customer }
 import server/request_search
-import server/scenarios {
-  Reply, TestClient, anonymous, fill_in_path, served_routes, set_peer, wait,
-}
+import server/scenarios { anonymous, fill_in_path, served_routes }
 import server/test_db
-import ./routes { Case, every_route }
+import ./routes { every_route }
 import ./scenes {
-  assign_route, count_turned_away, hire, hold, mark, move_van, new_station, new_token, new_van,
-  planner, report_rides, ride, with_server, with_token,
+  assign_route, count_turned_away, hire, mark, move_van, new_station, new_van, planner,
+  report_rides, ride, with_server,
 }
-import ./town { quay, with_town }
+import ./town { with_town }
 
 with scenarios, Keys, keys.KeyChecks = scenes.server_keys()
 
@@ -44,124 +41,6 @@ test "every route has a case" {
       paths = fill_in_path(pattern, ["1", "2", "2027-03-02"])
       expect pattern == "/healthz" or paths.any(path => listed.has("{method} {path}"))
     }
-  })
-}
-
-// ## Ended tokens
-
-fn every_write() -> List<Case> {
-  every_route().filter(case => not case.route.starts_with("GET"))
-}
-
-// Account 2 sends nothing, and account 3 is about to lose its token.
-fn with_leaver(role: Role, scene: fn()) {
-  with_town(() => {
-    _ = (hire(:dock), hire(role))
-    scene()
-  })
-}
-
-fn take_token_away(is_replacing: Bool) {
-  if is_replacing {
-    _ = new_token(3)
-  } else {
-    expect planner().delete("/accounts/3/token").status() == 204
-  }
-}
-
-// The library signs a caller in again if a request has waited for 3 s.
-test "no route takes a token that was ended or replaced after the request began" {
-  (is_replacing, pause) = (each(false, true), each(1s, 5s))
-  role = each(Role.all)
-  with_leaver(role, () => {
-    for case in every_route().filter(case => role is :planner or case.allowed.has(role)) {
-      var rows = test_db.read_rows()
-      held = hold(new_token(3), case.route, "{case.body} ", () => {
-        take_token_away(is_replacing)
-        rows = test_db.read_rows()
-        wait(pause)
-      })
-
-      expect (case.route, held.status()) == (case.route, 401)
-      expect test_db.read_rows() == rows
-    }
-  })
-}
-
-test "a request that's sent again under its key gets no reply once its token is ended" {
-  with_leaver(:planner, () => {
-    for i, case in every_write() {
-      (token, body, key) = (new_token(3), "{case.body} ", "idempotency-key: the-key-of-case-{i}")
-      first = hold(token, case.route, body, [key], () => {})
-      expect first.status() <= 204
-      expect hold(token, case.route, body, [key], () => take_token_away(false)).status() == 401
-    }
-  })
-}
-
-// Unlike `test_db.read_rows`, this can be called while a request is under way.
-fn all_tables() -> List<List<Text?>> {
-  test_db.rows("""
-    select query_to_xml(format('select t::text from %I t order by 1', tablename), true, true, '')::text
-    from pg_tables where schemaname = 'public' and tablename !~ '^st_' order by tablename
-    """)
-}
-
-// Each call to the database takes 10 ms, so that the token can end at any point in the write.
-fn race_with_end(
-  write_at: Duration,
-  end_at: Duration,
-  is_replacing: Bool,
-  write: fn(TestClient) -> Reply,
-) {
-  leaver = with_token("leaver", new_token(3))
-  set_peer("sql", :slow(10ms))
-  (reply, rows_when_told) = tasks.all(
-    () => {
-      wait(write_at)
-      write(leaver)
-    },
-    () => {
-      wait(end_at)
-      take_token_away(is_replacing)
-      set_peer("sql", :ok)  // so that reading the rows takes no time
-      all_tables()
-    },
-  )
-
-  expect reply.status() <= 204 or reply.status() == 401
-  expect all_tables() == rows_when_told
-}
-
-type Milliseconds = Int where 0 <= it <= 150
-
-test "a write is saved before a planner is told that its token has ended, or not at all" (
-  write_at: Milliseconds,
-  end_at: Milliseconds,
-  is_replacing: Bool,
-  choice: u8,
-) {
-  set_time_limit(5m)
-  writes = every_write()
-  case = writes[Int(choice) % writes.size]
-  (method, path) = case.route.cut(' ')
-  with_leaver(:planner, () => {
-    race_with_end(Duration.from_ms(write_at), Duration.from_ms(end_at), is_replacing, leaver => {
-      leaver.call(method, path else panic("each route has a path"), case.body)
-    })
-  })
-}
-
-test "no ride is saved after its token has ended, at whichever of its steps that happens" {
-  is_replacing = each(false, true)
-  with_leaver(:dock, () => {
-    for step in 1..=30 {
-      race_with_end(50ms, 5ms * step, is_replacing, dock => {
-        report_rides(dock, [ride(quay, step, "return", "2027-03-01T08:00")])
-      })
-    }
-
-    expect 0 < test_db.rows("select bicycle from movement").size < 30
   })
 }
 

@@ -54,3 +54,6 @@ pub fn every_route() -> List<Case> {
     Case { route: "GET /vans/1/route", allowed: everyone },
   ]
 }
+
+// Those that take turns.
+pub const replays: [Str] = ["/dock-advice", "/targets", "/stations/1/target", "/vans/1/plan"]

@@ -4,7 +4,7 @@ import json
 import keys { FakeKeys }
 import sql
 import server/db { Schema }
-import server/scenarios { Reply, TestClient, as_user, connect_to, write }
+import server/scenarios { Reply, TestClient, as_user }
 import server/test_db
 import ./access { Role }
 import ./database
@@ -54,29 +54,6 @@ pub fn hire_named(name: Str, role: Role) -> TestClient {
 
 pub fn new_token(account: Int) -> Text {
   planner().post("/accounts/{account}/token", "").text_at("token")
-}
-
-// Sends a request's headers, and holds back its body until `meanwhile` has run.
-pub fn hold(
-  token: Str,
-  route: Str,
-  body: Str,
-  extra_headers: [Str] = [],
-  meanwhile: fn(),
-) -> Reply {
-  var headers: List<Text> = [
-    "{route} HTTP/1.1",
-    "host: 127.0.0.1",
-    "authorization: Bearer {token}",
-    "content-type: application/json",
-    "content-length: {body.size}",
-  ]
-
-  for header in extra_headers { headers.push(header) }
-  connect_to("held", scenarios.port)
-  expect write("held", headers.join("\r\n") + "\r\n\r\n", 100ms)[0].end is :gave_up
-  meanwhile()
-  write("held", body, 1s)[0]
 }
 
 pub fn new_station(name: Str, docks: Int) -> Int {

@@ -29,6 +29,17 @@ pub fn with_town(
   })
 }
 
+// For a replay that takes a while. There are 40 stations, and the van visits them all.
+pub fn with_city(scene: fn()) {
+  rows: [Sql] = [
+    "insert into station (name, docks) select 'Station ' || n, 5 from generate_series(1, 40) n",
+    "insert into van (name, capacity) values ('Blue', 5)",
+    "insert into stop (station_id, van_id, position) select id, 1, id - 1 from station",
+  ]
+
+  with_saved(rows, scene)
+}
+
 // ## Bicycles
 
 pub fn numbered(first: Int, count: Size) -> List<Int> { List.filled_by(count, i => first + i) }

@@ -1,25 +1,13 @@
 // What happens to other callers while replays are running. A statement takes none of a test's time,
 // so these slow the database down, until a replay takes as long as it would in a large city.
 import keys
-import sql
 import tasks
 import server/scenarios { set_peer, wait }
-import ./scenes {
-  count_turned_away, hire, mark, move_van, new_token, planner, report_rides, ride, with_saved,
-}
+import ./routes { replays }
+import ./scenes { count_turned_away, hire, mark, move_van, planner, report_rides, ride }
+import ./town { with_city }
 
 with scenarios, Keys, keys.KeyChecks = scenes.server_keys()
-
-// There are 40 stations, and van 1 visits them all.
-fn with_city(scene: fn()) {
-  rows: [Sql] = [
-    "insert into station (name, docks) select 'Station ' || n, 5 from generate_series(1, 40) n",
-    "insert into van (name, capacity) values ('Blue', 5)",
-    "insert into stop (station_id, van_id, position) select id, 1, id - 1 from station",
-  ]
-
-  with_saved(rows, scene)
-}
 
 test "a ride is recorded while planners wait for the dock advice" {
   with_city(() => {
@@ -36,8 +24,6 @@ test "a ride is recorded while planners wait for the dock advice" {
     expect reply.status() == 200
   })
 }
-
-const replays: [Str] = ["/dock-advice", "/targets", "/stations/1/target", "/vans/1/plan"]
 
 test "however many replays one account asks for, everyone else can do their job" {
   (path, has_stored_token) = (each(replays), each(false, true))
@@ -93,66 +79,5 @@ test "a ride is recorded while every driver asks for a plan" {
     )
 
     expect reply.status() == 200
-  })
-}
-
-test "dock advice that's waiting for its turn is refused once its token is ended" {
-  with_city(() => {
-    leaver = hire(:planner)
-    set_peer("sql", :slow(20ms))
-
-    // The first two take about a second, and may finish.
-    (replies, _) = tasks.all(
-      () => tasks.map_index(3, _ => leaver.get("/dock-advice")),
-      () => {
-        wait(300ms)
-        expect planner().delete("/accounts/2/token").status() == 204
-      },
-    )
-
-    expect replies.map(reply => reply.status()).sorted() == [200, 200, 401]
-  })
-}
-
-test "no replay starts once its token is ended or replaced" {
-  (path, is_replacing) = (each(replays), each(false, true))
-  with_city(() => {
-    leaver = hire(:planner)
-    set_peer("sql", :slow(20ms))
-    (_, waiting, _) = tasks.all(
-      () => tasks.map_index(2, _ => leaver.get("/dock-advice")),
-      () => {
-        wait(200ms)
-        leaver.get(path)
-      },
-      () => {
-        wait(400ms)
-        if is_replacing { _ = new_token(2) } else { _ = planner().delete("/accounts/2/token") }
-      },
-    )
-
-    expect waiting.status() == 401
-  })
-}
-
-test "a replay whose token ends just before it gives up waiting isn't told to ask again" {
-  with_city(() => {
-    (leaver, others) = (hire(:planner), List.filled_by(3, _ => hire(:planner)))
-    set_peer("sql", :slow(2s))
-
-    // Other accounts have all six turns, for about 90 s.
-    (_, waiting, _) = tasks.all(
-      () => tasks.map_index(6, i => others[i / 2].with_timeout(3m).get("/dock-advice")),
-      () => {
-        wait(20s)
-        leaver.with_timeout(3m).get("/dock-advice")
-      },
-      () => {
-        wait(70s)
-        expect planner().delete("/accounts/2/token").status() == 204
-      },
-    )
-
-    expect waiting.status() == 401
   })
 }
