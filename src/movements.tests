@@ -1,5 +1,4 @@
-// Compares the server's stock with a plain model, for reports in any order. There are few bicycles,
-// places and times, so that repeats and ties are common.
+// Where a bicycle's reports leave it, when they tie, come late or come twice.
 import json
 import keys
 import sql
@@ -8,9 +7,85 @@ import server/test_db
 import ./scenes {
   mark, move_van, new_van, place_of, planner, report_rides, ride, stock_of, with_saved,
 }
-import ./town { with_town }
+import ./town {
+  Planned, failures_now, found_empty, found_full, hill, mark_broken, numbered, plan, put_at, quay,
+  stops, van, with_town,
+}
 
 with scenarios, Keys, keys.KeyChecks = scenes.server_keys()
+
+// ## Reports that disagree
+
+const one_time: Str = "2027-03-01T08:00"
+
+test "a bicycle that's picked up and left at the depot at one time is at the depot" {
+  is_pickup_first = each(true, false)
+  with_town(() => {
+    put_at(quay, [31])
+    mark_broken([31])
+    found_empty(hill, 3)
+
+    for is_pickup in [is_pickup_first, not is_pickup_first] {
+      reply = if is_pickup {
+        move_van(planner(), van, quay, one_time, picked_up: [31])
+      } else {
+        move_van(planner(), van, none, one_time, dropped_off: [31])
+      }
+
+      expect reply.int_at("recorded") == 1
+      expect reply.json_at("outranked")
+        == if is_pickup and not is_pickup_first { "[31]" } else { "[]" }
+    }
+
+    expect place_of(31) == (none, none) and plan().int_at("starting_load") == 0
+    _ = mark(planner(), 31, false)
+    expect stops() == [Planned {}, Planned {}]
+  })
+}
+
+test "reports at one time leave a bicycle where the later step of its journey does" {
+  with_town(() => {
+    _ = move_van(planner(), van, quay, one_time, picked_up: [1])
+    _ = move_van(planner(), van, hill, one_time, dropped_off: [1])
+    expect place_of(1) == (hill, none)
+
+    _ = move_van(planner(), van, none, one_time, picked_up: [2])
+    expect move_van(planner(), van, none, one_time, dropped_off: [2]).json_at("outranked") == "[2]"
+    expect place_of(2) == (none, van)
+
+    _ = report_rides(planner(), [ride(quay, 3, "departure", one_time)])
+    _ = move_van(planner(), van, quay, one_time, picked_up: [3])
+    expect place_of(3) == (none, van)
+
+    _ = move_van(planner(), new_van("Red", 10), none, one_time, dropped_off: [4])
+    _ = move_van(planner(), van, none, one_time, picked_up: [4])
+    expect place_of(4) == (none, van)
+  })
+}
+
+test "a driver is told that a dock's fast clock has undone a pickup, and can correct it" {
+  with_town(() => {
+    returns = numbered(1, 10).map(bicycle => ride(quay, bicycle, "return", "2027-03-01T09:04"))
+    _ = report_rides(planner(), returns)
+    found_full(quay, 3)
+    expect stops()[0] == Planned { pick_up: 3, load: 3, failures_saved: 3 }
+
+    expect move_van(planner(), van, quay, "2027-03-01T09:00", picked_up: [3, 1, 2]).body
+      == `{"recorded":3,"repeats":0,"outranked":[1,2,3]}`
+    expect move_van(planner(), van, quay, "2027-03-01T09:00", picked_up: [3, 1, 2]).body
+      == `{"recorded":0,"repeats":3,"outranked":[1,2,3]}`
+    expect plan().int_at("starting_load") == 0 and failures_now(quay) == 3
+
+    later = `{"station_id":1,"at":"2027-03-01T09:04:01Z","picked_up":[3,1,2]}`
+    expect planner().post("/vans/{van}/moves", later).body
+      == `{"recorded":3,"repeats":0,"outranked":[]}`
+    expect plan().int_at("starting_load") == 3 and failures_now(quay) == 0
+  })
+}
+
+// ## A plain model
+// These compare the server with it, for reports in any order. There are few bicycles, places and
+// times, so that repeats and ties are common.
 
 fn with_two_vans(scene: fn()) {
   with_town(capacity: 2, quay_docks: 2, hill_docks: 2, () => {
@@ -25,8 +100,8 @@ type Hour = Int where 1 <= it <= 3
 type Happening =
   | leaves(station: Few)
   | arrives(station: Few)
-  | loaded(van: Few, station: Few?)
-  | unloaded(van: Few, station: Few?)
+  | loaded(van_id: Few, station: Few?)
+  | unloaded(van_id: Few, station: Few?)
 
 data Told { bicycle: Int, hour: Hour, what: Happening }
 type Action = tell(Few, Hour, Happening) | set_broken(Few, Bool)
@@ -37,7 +112,7 @@ fn Told.place(self) -> (Int, Int) {
   match @what {
     :leaves(_) => (0, 0)
     :arrives(station) => (station, 0)
-    :loaded(van, _) => (0, van)
+    :loaded(van_id, _) => (0, van_id)
     :unloaded(_, station) => (station else 0, 0)
   }
 }
@@ -66,8 +141,8 @@ fn Told.send(self) -> Int {
   reply = match @what {
     :leaves(station) => report_rides(planner(), [ride(station, @bicycle, "departure", at)])
     :arrives(station) => report_rides(planner(), [ride(station, @bicycle, "return", at)])
-    :loaded(van, station) => move_van(planner(), van, station, at, picked_up: [@bicycle])
-    :unloaded(van, station) => move_van(planner(), van, station, at, dropped_off: [@bicycle])
+    :loaded(van_id, station) => move_van(planner(), van_id, station, at, picked_up: [@bicycle])
+    :unloaded(van_id, station) => move_van(planner(), van_id, station, at, dropped_off: [@bicycle])
   }
 
   reply.int_at("recorded")
@@ -110,7 +185,7 @@ type Earlier = List<(Few, Hour, Happening)> where it.size <= 4
 
 test "a van move's reply names just its bicycles that aren't on record where it leaves them" (
   earlier: Earlier,
-  van: Few,
+  van_id: Few,
   station: Few?,
   hour: Hour,
   listed: Listed,
@@ -126,9 +201,9 @@ test "a van move's reply names just its bicycles that aren't on record where it 
 
     // The second time, they're all repeats.
     for _ in 0..2 {
-      reply = move_van(planner(), van, station, "2027-03-01T0{hour}:00", picked_up, dropped_off)
+      reply = move_van(planner(), van_id, station, "2027-03-01T0{hour}:00", picked_up, dropped_off)
       elsewhere = [1, 2].filter(bicycle => {
-        picked_up.has(bicycle) and place_of(bicycle) != (none, Int(van))
+        picked_up.has(bicycle) and place_of(bicycle) != (none, Int(van_id))
           or dropped_off.has(bicycle) and place_of(bicycle) != (station.map(id => Int(id)), none)
       })
 
@@ -176,16 +251,16 @@ test "every tie between two reports is settled by their kinds, whichever comes f
 }
 
 fn Told.insert(self) -> Sql {
-  (kind, station, van): (Str, Int?, Int?) = match @what {
+  (kind, station, van_id): (Str, Int?, Int?) = match @what {
     :leaves(station) => ("departure", station, none)
     :arrives(station) => ("return", station, none)
-    :loaded(van, station) => ("pickup", station, van)
-    :unloaded(van, station) => ("drop_off", station, van)
+    :loaded(van_id, station) => ("pickup", station, van_id)
+    :unloaded(van_id, station) => ("drop_off", station, van_id)
   }
 
   """
     insert into movement (bicycle, at, kind, station_id, van_id)
-    values ({@bicycle}, '2027-03-01T01:00Z', {kind}, {station}, {van})
+    values ({@bicycle}, '2027-03-01T01:00Z', {kind}, {station}, {van_id})
     """
 }
 

@@ -3,7 +3,8 @@ import server/scenarios { Reply, TestClient, anonymous }
 import ./routes { Case, every_route }
 import ./scenes { hire, planner }
 import ./town {
-  Stop, found_empty, found_full, hill, numbered, plan, put_aboard, put_at, quay, stops, with_town,
+  Planned, found_empty, found_full, hill, numbered, plan, put_aboard, put_at, quay, stops,
+  with_town,
 }
 
 with scenarios, Keys, keys.KeyChecks = scenes.server_keys()
@@ -107,7 +108,7 @@ test "a mistyped option gets no plan, and no list" {
     put_at(quay, numbered(1, 3))
     found_full(quay, 10)
     found_empty(hill, 4)
-    expect stops("?from={hill}") == [Stop { drop_off: 1, failures_saved: 1 }]
+    expect stops("?from={hill}") == [Planned { drop_off: 1, failures_saved: 1 }]
 
     for query in ["form=2", "from=", "from", "date=", "Depot=2", "from=2&colect=2", "date=&from="] {
       expect (query, plan("?{query}").status()) == (query, 400)

@@ -77,13 +77,14 @@ pub fn target(station_id: Int, query: Str = "") -> Reply {
   planner().get("/stations/{station_id}/target{query}")
 }
 
-pub fn failures_if_left(station_id: Int) -> Int {
+pub fn failures_now(station_id: Int) -> Int {
   target(station_id).int_at("station.failures_if_left")
 }
 
 pub fn plan(query: Str = "") -> Reply { planner().get("/vans/{van}/plan{query}") }
 
-pub data Stop is json.Json {
+// What a plan has the driver do at a stop.
+pub data Planned is json.Json {
   pick_up: Int = 0,
   drop_off: Int = 0,
   collect: List<Int> = [],
@@ -91,8 +92,8 @@ pub data Stop is json.Json {
   failures_saved: Int = 0,
 }
 
-pub fn stops(query: Str = "") -> List<Stop> {
-  json.decode<List<Stop>>(plan(query).json_at("stops"))
+pub fn stops(query: Str = "") -> List<Planned> {
+  json.decode<List<Planned>>(plan(query).json_at("stops"))
 }
 
 pub data Depot is json.Json {
