@@ -1,7 +1,10 @@
 import keys
 import server/scenarios
 import ./scenes { mark, new_station, planner, report_rides, ride, with_server }
-import ./town { found_empty, found_full }
+import ./town {
+  Planned, found_empty, found_full, hill, mark_broken, numbered, plan, put_at, quay, stops,
+  with_town,
+}
 
 with scenarios, Keys, keys.KeyChecks = scenes.server_keys()
 
@@ -47,8 +50,7 @@ test "a station that a van can prepare for each kind of day needs no docks, unti
 }
 
 test "new docks save nobody if the station's broken bicycles would take them all" {
-  with_server(() => {
-    quay = new_station("Quay", 4)
+  with_town(quay_docks: 4, () => {
     for bicycle in 1..=4 {
       _ = report_rides(planner(), [ride(quay, bicycle, "return", "2027-03-01T08:00")])
       _ = mark(planner(), bicycle, true)
@@ -56,10 +58,25 @@ test "new docks save nobody if the station's broken bicycles would take them all
 
     found_empty(quay, 10, "2027-02-24T07:00")
     _ = planner().patch("/stations/{quay}", `{"docks":1}`)
-    expect ranking("?extra_docks=3") == [[quay, 10, 0]]
-    expect ranking("?extra_docks=5") == [[quay, 10, 2]]
+    expect ranking("?extra_docks=3") == [[quay, 10, 0], [hill, 0, 0]]
+    expect ranking("?extra_docks=5") == [[quay, 10, 2], [hill, 0, 0]]
 
     _ = planner().patch("/stations/{quay}", `{"docks":6}`)
     expect ranking()[0][1] == 10 - 2
+  })
+}
+
+test "a station with no docks keeps its bicycles, and stays in the advice" {
+  with_town(() => {
+    put_at(quay, numbered(1, 7))
+    mark_broken([7])
+    found_empty(quay, 3)
+    found_empty(hill, 13)
+    _ = planner().patch("/stations/{quay}", `{"docks":0}`)
+
+    expect stops("?collect=5") == [Planned {}, Planned {}]
+    expect plan("?collect=5").int_at("stops.0.excess") == 7
+    expect ranking() == [[quay, 3, 3], [hill, 3, 3]]
+    expect ranking("?extra_docks=3") == [[hill, 3, 3], [quay, 3, 2]]
   })
 }

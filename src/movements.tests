@@ -83,6 +83,49 @@ test "a driver is told that a dock's fast clock has undone a pickup, and can cor
   })
 }
 
+test "a later departure outranks a drop-off at a station, and not one at the depot" {
+  with_town(() => {
+    _ = report_rides(planner(), [1, 2].map(n => ride(quay, n, "departure", "2027-03-01T08:50")))
+    expect move_van(planner(), van, none, "2027-03-01T08:40", dropped_off: [1]).body
+      == `{"recorded":1,"repeats":0,"outranked":[]}`
+    expect move_van(planner(), van, quay, "2027-03-01T08:40", dropped_off: [2]).body
+      == `{"recorded":1,"repeats":0,"outranked":[2]}`
+    expect place_of(1) == (none, none) and place_of(2) == (none, none)
+  })
+}
+
+test "a move that's retried under its key gets its first reply, though it's now outranked" {
+  with_town(() => {
+    (retrier, at) =
+      (planner().with_header("idempotency-key", "the-same-each-time"), "2027-03-01T08:40")
+    first = move_van(retrier, van, quay, at, picked_up: [1]).body
+    expect first == `{"recorded":1,"repeats":0,"outranked":[]}`
+
+    _ = report_rides(planner(), [ride(hill, 1, "return", "2027-03-01T08:50")])
+    expect move_van(retrier, van, quay, at, picked_up: [1]).body == first
+    expect move_van(planner(), van, quay, at, picked_up: [1]).body
+      == `{"recorded":0,"repeats":1,"outranked":[1]}`
+    expect place_of(1) == (hill, none)
+  })
+}
+
+test "a bicycle that a move lists twice is recorded once" {
+  with_town(() => {
+    expect move_van(planner(), van, quay, one_time, picked_up: [7, 7]).body
+      == `{"recorded":1,"repeats":1,"outranked":[]}`
+  })
+}
+
+test "a batch or a move of over 1,000 records nothing" {
+  with_town(() => {
+    bicycles = numbered(1, 1001)
+    returns = bicycles.map(bicycle => ride(quay, bicycle, "return", one_time))
+    expect report_rides(planner(), returns).status() == 400
+    expect move_van(planner(), van, quay, one_time, picked_up: bicycles).status() == 400
+    expect planner().get("/bicycles").json_at("items") == "[]"
+  })
+}
+
 // ## A plain model
 // These compare the server with it, for reports in any order. There are few bicycles, places and
 // times, so that repeats and ties are common.

@@ -147,6 +147,17 @@ test "a new station keeps its bicycles until it has a rider, and a count of nobo
   })
 }
 
+test "one rider lets a plan empty a station, even when the depot has spares" {
+  with_town(() => {
+    put_at(quay, numbered(1, 6))
+    found_full(quay, 1)
+    found_empty(hill, 8)
+    expect depot("?depot=20") == Depot { pick_up: 2, load: 2 }
+    expect stops("?depot=20")
+      == [Planned { pick_up: 6, load: 8 }, Planned { drop_off: 8, failures_saved: 8 }]
+  })
+}
+
 test "only a rider on a day like the plan's lets a station lend" {
   with_town(() => {
     put_at(quay, numbered(1, 6))
@@ -359,6 +370,7 @@ test "an option that's out of range or isn't a whole number is refused" {
     }
 
     expect plan("?collect=21").status() == 400
+    expect plan("?depot=9223372036854775808").status() == 400
   })
 }
 

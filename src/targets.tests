@@ -112,6 +112,18 @@ test "a return and a departure at the same instant serve each other at an empty 
   })
 }
 
+test "people who wanted a dock go ahead of a departure at the same instant" {
+  with_server(() => {
+    (quay, at) = (new_station("Quay", 10), "2027-02-24T07:00")
+    _ = report_rides(planner(), [ride(quay, 1, "departure", at)])
+    found_full(quay, 2, at)
+
+    found = target(quay)
+    expect found.int_at("station.riders") == 3 and found.int_at("station.target") == 0
+    expect found.json_at("station.failures_by_level") == "[0,0,0,0,0,0,0,0,0,1,2]"
+  })
+}
+
 test "every station has a target, and one with no history stays as it is" {
   with_server(() => {
     (quay, hill, van) = (new_station("Quay", 9), new_station("Hill", 9), new_van("Blue", 9))
