@@ -3,12 +3,12 @@ import keys
 import tasks
 import server/scenarios { Reply, TestClient, connect_to, set_peer, wait, write }
 import server/test_db
-import ./access { Role }
-import ./routes { Case, every_route, replays }
-import ./scenes {
+import ../access { Role }
+import ../routes { Case, every_route, replays }
+import ../scenes {
   admin_token, hire, mark, new_token, planner, report_rides, ride, with_server, with_token,
 }
-import ./town { quay, with_city, with_town }
+import ../town { quay, with_city, with_town }
 
 with scenarios, Keys, keys.KeyChecks = scenes.server_keys()
 
