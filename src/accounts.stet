@@ -48,19 +48,15 @@ fn check_token_is_stored(id: Int) {
   }
 }
 
-// The account's last token stops working. `must_change` fails with 404 if no row matches.
+// The account's last token stops working.
 fn replace_token(planner: Planner, edit tx: Tx, id: Int) -> http.Response {
   check_token_is_stored(id)
-  access.stop_writes_by(edit tx, id)
   token = auth.new_token()
-  tx.must_change(
-    "update {access.accounts_for(planner)} set token_hash = {token.hash} where id = {id}"
-  )
+  access.set_token(edit tx, planner, id, token.hash)
   http.json_with_token(201, "token", token)
 }
 
 fn end_token(planner: Planner, edit tx: Tx, id: Int) {
   check_token_is_stored(id)
-  access.stop_writes_by(edit tx, id)
-  tx.must_change("update {access.accounts_for(planner)} set token_hash = null where id = {id}")
+  access.set_token(edit tx, planner, id, none)
 }

@@ -27,6 +27,6 @@ fn Report.movement(self) -> Movement {
 }
 
 fn report(dock: Dock, edit tx: Tx, batch: Batch) -> Recorded {
-  ledger = access.ledger_for_rides(edit tx, dock)
+  ledger = access.ledger_for_rides(dock.hold(edit tx))
   movements.record(edit tx, ledger, batch.reports.map(each => each.movement()))
 }

@@ -32,7 +32,7 @@ fn refused_roles(jobs: [Role]) -> List<Str> {
 }
 
 // A batch may be large, so the library also admits its sender before reading it, in no transaction.
-// That's why `ledger_for_rides` holds a dock's token, and `admit` doesn't.
+// So `admit` can't hold a dock's token, and a dock can change nothing until it's a `HeldDock`.
 pub check Dock { by: SignedIn<Bearer> }
 
 pub Dock is verbs.Caller<Bearer> {
@@ -43,6 +43,15 @@ pub Dock is verbs.Caller<Bearer> {
     if not may_act_as(by.role, [:dock]) { fail error.forbidden() }
     Dock { by }
   }
+}
+
+pub check HeldDock {}
+
+pub fn Dock.hold(self, edit tx: Tx) -> HeldDock {
+  claim succeeds == (hold_token returned _)
+
+  hold_token(edit tx, @by)
+  HeldDock {}
 }
 
 pub check Mechanic {}

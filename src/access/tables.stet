@@ -49,11 +49,7 @@ fn ledger() -> Ledger {
   Ledger { movements: Movements.rows(), bicycles: Bicycles.rows() }
 }
 
-pub fn ledger_for_rides(edit tx: Tx, dock: Dock) -> Ledger {
-  hold_token(edit tx, dock.by)
-  ledger()
-}
-
+pub fn ledger_for_rides(_: HeldDock) -> Ledger { ledger() }
 pub fn ledger_for_van_moves(_: Crew) -> Ledger { ledger() }
 
 pub type Vans {}

@@ -1,34 +1,54 @@
-// A request signs in when its headers arrive, and may then wait for its body, its turn or a lock.
-// So its token is looked up again when it does its work.
+// Keeps a token from outlasting its end. A request signs in when its headers arrive, and may then
+// wait for its body, its turn or a lock. So its token is looked up again when it does its work:
+//
+// - A write holds its token until it commits, and `set_token` waits for those that do. No write can
+//   skip that, since each table that it can change asks for a caller who came through `hold_token`.
+// - A replay calls `check_token` in the snapshot that it reads, as src/main.stet claims.
+// - `EndedFirst` covers the answers that reach neither of those.
 part of access
 
 fn token_has_ended() -> error.Error { error.new(401, "sign in to do this") }
 
-// For a replay, in the snapshot that it reads.
+// ## Writes
+
+// Each account has an advisory lock, which its writes share and `set_token` takes alone. The row's
+// own lock isn't enough, since Postgres lets new sharers go ahead of an update, so a busy token
+// could never be ended. The lock's key is a hash of this name. Each statement does the hashing,
+// because the library refuses `hashtextextended` in a constant that goes beside a table's rows.
+const lock_name: Sql = "'token', account.id"
+
+// The token then can't be ended until this transaction has committed. Postgres takes the advisory
+// lock first, as it selects the row, and then the row's. If the token was ended after the
+// transaction began, `for share` conflicts with that, and the transaction is run again.
+fn hold_token(edit tx: Tx, by: SignedIn<Bearer>) {
+  hash = by.id.token_hash else return
+  _ = tx.one<Text>("""
+    select pg_advisory_xact_lock_shared(hashtextextended({lock_name}))::text
+    from {Accounts.writable(by.owner())} where token_hash = {hash}
+    for share
+    """)
+    else fail token_has_ended()
+}
+
+// Ends an account's token, and gives it the one with this hash, if any. It first waits for the
+// writes that hold the old one, and makes any more wait. It's 404 if there's no such account.
+pub fn set_token(edit tx: Tx, planner: Planner, account_id: Int, hash: [u8; 32]?) {
+  _ = tx.one<Text>("""
+    select pg_advisory_xact_lock(hashtextextended({lock_name}))::text
+    from {accounts_for(planner)} where id = {account_id}
+    """)
+  tx.must_change("update {accounts_for(planner)} set token_hash = {hash} where id = {account_id}")
+}
+
+// ## Replays
+
 pub fn check_token(edit tx: Tx, by: SignedIn<Bearer>) {
   hash = by.id.token_hash else return
   _ = tx.one<Int>("select id from {Accounts.readable(by.owner())} where token_hash = {hash}")
     else fail token_has_ended()
 }
 
-// For a write, whose token then can't be ended until it has committed. If it was ended after the
-// transaction began, `for share` conflicts with that, and the transaction is run again.
-fn hold_token(edit tx: Tx, by: SignedIn<Bearer>) {
-  hash = by.id.token_hash else return
-  _ = tx.one<Int>("""
-    select id from {Accounts.writable(by.owner())}
-    where token_hash = {hash}
-      and pg_advisory_xact_lock_shared(hashtextextended('token', {by.id.account_id})) is not null
-    for share
-    """)
-    else fail token_has_ended()
-}
-
-// Waits for the writes that hold an account's token, and makes any more wait for this transaction.
-// The row's own lock isn't enough, since Postgres lets new sharers go ahead of an update.
-pub fn stop_writes_by(edit tx: Tx, account_id: Int) {
-  _ = tx.one<Int>("select 1 from pg_advisory_xact_lock(hashtextextended('token', {account_id}))")
-}
+// ## Other answers
 
 // False if the database can't say.
 fn has_ended(caller: Bearer?) -> Bool {
