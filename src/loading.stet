@@ -4,7 +4,6 @@
 // space. Serving the stops as they come would spend the last bicycles where they matter little, so
 // this searches for the plan that leaves the fewest failures on the whole route. On the way it may
 // borrow a station's bicycles or docks, so long as its replay shows that it doesn't miss them.
-import server/http
 
 pub type Capacity = Int where 1 <= it <= 200
 
@@ -15,10 +14,10 @@ pub data Cargo { capacity: Capacity, working: Size, broken: Size }
 pub type Spare = Int where it >= 0
 pub type Quota = Int where 0 <= it <= 20
 
-// With `depot`, the van begins at the depot, which can spare that many working bicycles. It may
-// `collect` that many broken ones over all its stops.
-pub data Options { depot: Spare? = none, collect: Quota = 0 }
-pub Options is http.Query { null_is_none = false }
+// What the van may do besides moving bicycles between stations. With `depot`, it begins at the
+// depot, which can spare that many working bicycles. It may `collect` that many broken ones over
+// all its stops.
+pub data Allowance { depot: Spare? = none, collect: Quota = 0 }
 
 // `failures[n]` has a station's failures at each level that fits once `n` of its broken bicycles
 // are gone. There's one for each number that may be collected there. With no riders in the replay
@@ -82,25 +81,25 @@ spec fn moving_of(stops: [Stop], choices: [Choice]) -> Int {
   (choices[0].level - stops[0].available).abs() + moving_of(stops[1..], choices[1..])
 }
 
-spec fn broken_kept(cargo: Cargo, options: Options) -> Int {
-  if options.depot is none { cargo.broken } else { 0 }
+spec fn broken_kept(cargo: Cargo, allowance: Allowance) -> Int {
+  if allowance.depot is none { cargo.broken } else { 0 }
 }
 
-spec fn can_set_out(cargo: Cargo, options: Options, aboard: Int) -> Bool {
-  spare = options.depot else return aboard == cargo.working
+spec fn can_set_out(cargo: Cargo, allowance: Allowance, aboard: Int) -> Bool {
+  spare = allowance.depot else return aboard == cargo.working
   0 <= aboard <= cargo.capacity and aboard - cargo.working <= spare
 }
 
 spec fn can_be_driven(
   cargo: Cargo,
-  options: Options,
+  allowance: Allowance,
   stops: [Stop],
   aboard: Int,
   choices: [Choice],
 ) -> Bool {
-  space = cargo.capacity - broken_kept(cargo, options)
-  can_set_out(cargo, options, aboard)
-    and is_possible(stops, choices, aboard, space, options.collect)
+  space = cargo.capacity - broken_kept(cargo, allowance)
+  can_set_out(cargo, allowance, aboard)
+    and is_possible(stops, choices, aboard, space, allowance.collect)
 }
 
 // The fewest failures come first, then the most collected, then the least moving, and then the
@@ -114,14 +113,14 @@ spec fn rank(cargo: Cargo, stops: [Stop], aboard: Int, choices: [Choice]) -> (In
 // It can be driven, and no other that can be ranks before it.
 pub spec fn is_best_plan(
   cargo: Cargo,
-  options: Options,
+  allowance: Allowance,
   stops: [Stop],
   aboard: Int,
   choices: [Choice],
 ) -> Bool {
-  can_be_driven(cargo, options, stops, aboard, choices)
+  can_be_driven(cargo, allowance, stops, aboard, choices)
     and every other_aboard: Int, other: List<Choice> {
-      if can_be_driven(cargo, options, stops, other_aboard, other) {
+      if can_be_driven(cargo, allowance, stops, other_aboard, other) {
         rank(cargo, stops, aboard, choices) <= rank(cargo, stops, other_aboard, other)
       }
     }
@@ -342,29 +341,29 @@ fn cost_from(working: Size, aboard: Size, plans: [Plan]) -> Int {
 }
 
 // The working bicycles to set out with, and the choice at each stop.
-fn search(cargo: Cargo, options: Options, stops: [Stop]) -> (Size, List<Choice>) {
+fn search(cargo: Cargo, allowance: Allowance, stops: [Stop]) -> (Size, List<Choice>) {
   require stops.size <= 200
-  claim is_best_plan(cargo, options, stops, result.0, result.1)
+  claim is_best_plan(cargo, allowance, stops, result.0, result.1)
 
-  space = if options.depot is none { cargo.capacity - cargo.broken } else { cargo.capacity }
-  plans = best_plans(stops, space, options.collect)[0]
-  aboard = if options.depot is some(spare) {
+  space = if allowance.depot is none { cargo.capacity - cargo.broken } else { cargo.capacity }
+  plans = best_plans(stops, space, allowance.collect)[0]
+  aboard = if allowance.depot is some(spare) {
     best_start(cargo.working, spare, plans)
   } else {
     cargo.working
   }
 
   choices = plans[aboard].choices
-  prove is_best(plans[aboard], stops, aboard, space, options.collect)
+  prove is_best(plans[aboard], stops, aboard, space, allowance.collect)
 
   // The lowest cost has the best rank, since no total can reach the weight of the one before it.
   prove every other_aboard: Int, other: List<Choice> {
-    if can_be_driven(cargo, options, stops, other_aboard, other) {
+    if can_be_driven(cargo, allowance, stops, other_aboard, other) {
       rank(cargo, stops, aboard, choices) <= rank(cargo, stops, other_aboard, other)
     }
   } by {
-    totals_are_bounded(stops, choices, aboard, space, options.collect)
-    totals_are_bounded(stops, other, other_aboard, space, options.collect)
+    totals_are_bounded(stops, choices, aboard, space, allowance.collect)
+    totals_are_bounded(stops, other, other_aboard, space, allowance.collect)
   }
 
   (aboard, choices)
@@ -384,14 +383,14 @@ pub spec fn are_made_by(choices: [Choice], stops: [Stop], steps: [Step]) -> Bool
   }
 }
 
-pub fn plan(cargo: Cargo, options: Options, stops: [Stop]) -> Night {
+pub fn plan(cargo: Cargo, allowance: Allowance, stops: [Stop]) -> Night {
   claim result.steps.size == stops.size
 
   // At the depot, the broken bicycles come off, and it gives no more than it can spare.
-  spec kept = broken_kept(cargo, options)
+  spec kept = broken_kept(cargo, allowance)
   spec setting_out = cargo.working + result.depot.pick_up - result.depot.drop_off
   claim result.depot.load == setting_out + kept and kept <= result.depot.load <= cargo.capacity
-  claim result.depot.pick_up <= (options.depot else 0)
+  claim result.depot.pick_up <= (allowance.depot else 0)
   claim result.depot.pick_up == 0 or result.depot.drop_off == 0
 
   // The load follows from the quantities, and stays between zero and the van's capacity. It never
@@ -405,7 +404,7 @@ pub fn plan(cargo: Cargo, options: Options, stops: [Stop]) -> Night {
     0 <= kept + result.steps[..i + 1].sum(each => each.collect) <= step.load <= cargo.capacity
   }
 
-  claim result.steps.sum(step => step.collect) <= options.collect
+  claim result.steps.sum(step => step.collect) <= allowance.collect
   claim every step in result.steps { step.pick_up == 0 or step.drop_off == 0 }
 
   // The driver finds the bicycles and the docks that the plan needs, and no station is worse off.
@@ -425,11 +424,11 @@ pub fn plan(cargo: Cargo, options: Options, stops: [Stop]) -> Night {
   // No other plan that the rules allow is better.
   claim any made: List<Choice> {
     are_made_by(made, stops, result.steps)
-      and is_best_plan(cargo, options, stops, setting_out, made)
+      and is_best_plan(cargo, allowance, stops, setting_out, made)
   }
 
-  (aboard, choices) = search(cargo, options, stops)
-  broken = if options.depot is none { cargo.broken } else { 0 }
+  (aboard, choices) = search(cargo, allowance, stops)
+  broken = if allowance.depot is none { cargo.broken } else { 0 }
 
   var steps = List<Step>(), load = aboard + broken
   depot = step_taking(aboard - cargo.working, 0, load)
@@ -441,7 +440,7 @@ pub fn plan(cargo: Cargo, options: Options, stops: [Stop]) -> Night {
       choices[i..],
       load - broken - collected,
       cargo.capacity - broken - collected,
-      options.collect - collected,
+      allowance.collect - collected,
     )
     invariant load == if i == 0 { depot.load } else { steps[i - 1].load }
     invariant every j, step in steps {

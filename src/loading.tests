@@ -15,7 +15,7 @@ fn quantities(
   broken: Size,
   stops: [Stop],
 ) -> List<(Int, Int, Int)> {
-  plan(Cargo { capacity, working, broken }, Options {}, stops).steps
+  plan(Cargo { capacity, working, broken }, Allowance {}, stops).steps
     .map(step => (Int(step.pick_up), Int(step.drop_off), step.load))
 }
 
@@ -95,8 +95,8 @@ test "the plan is as good as trying everything" (
 ) {
   stops = route.map(drawn => drawn.stop())
   capacity = max(working + broken + spare, 1)
-  options = Options { depot: depot.map(n => Spare(n)), collect }
-  night = plan(Cargo { capacity, working, broken }, options, stops)
+  allowance = Allowance { depot: depot.map(n => Spare(n)), collect }
+  night = plan(Cargo { capacity, working, broken }, allowance, stops)
 
   var failures = 0, unused: Int = collect, moving = night.depot.pick_up + night.depot.drop_off
   for i, step in night.steps {

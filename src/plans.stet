@@ -9,7 +9,7 @@ import ./access { Bearer }
 import ./bicycles
 import ./demand { Day }
 import ./history { Morning, MorningView }
-import ./loading { Cargo, Choice, Options, Quota, Stop }
+import ./loading { Allowance, Cargo, Choice, Quota, Spare, Stop }
 import ./options { Only }
 import ./replay
 import ./stations { Station }
@@ -22,7 +22,12 @@ pub fn add_routes(edit router: http.Router<Bearer>) {
 }
 
 // `from` is the station that the van comes to next, if it has already been to those before it.
-data Wanted is http.Query { date: Date? = none, from: Int? = none }
+data PlanQuery is http.Query {
+  date: Date? = none,
+  from: Int? = none,
+  depot: Spare? = none,
+  collect: Quota = 0,
+}
 
 data DepotView { unload: List<Int>, pick_up: Int, drop_off: Int, load: Int }
 
@@ -126,7 +131,7 @@ spec fn keeps_its_promise(stop: StopView, ahead: Ahead, quota: Int) -> Bool {
 data Records { morning: Morning, cargo: Cargo, unload: List<Int>, ahead: List<Ahead> }
 
 // What the driver reads for the depot, and for each of the stations ahead.
-fn plan_view(records: Records, options: Options) -> PlanView {
+fn plan_view(records: Records, allowance: Allowance) -> PlanView {
   spec cargo = records.cargo
   spec ahead = records.ahead
   claim result.capacity == cargo.capacity and result.starting_load == cargo.working + cargo.broken
@@ -147,8 +152,8 @@ fn plan_view(records: Records, options: Options) -> PlanView {
   }
 
   // At the depot, the broken bicycles come off, and it gives no more than it can spare.
-  claim (result.depot is none) == (options.depot is none)
-  claim if result.depot is some(depot) and options.depot is some(spare) {
+  claim (result.depot is none) == (allowance.depot is none)
+  claim if result.depot is some(depot) and allowance.depot is some(spare) {
     depot.unload == records.unload
       and 0 <= depot.pick_up <= spare
       and 0 <= depot.drop_off <= cargo.working
@@ -171,7 +176,7 @@ fn plan_view(records: Records, options: Options) -> PlanView {
   }
 
   // It collects the first of a station's broken bicycles, and no more in all than was asked for.
-  claim result.stops.sum(stop => stop.collect.size) <= options.collect
+  claim result.stops.sum(stop => stop.collect.size) <= allowance.collect
   claim every i, stop in result.stops {
     stop.collect.is_prefix_of(ahead[i].collectable)
       and stop.collect.size <= may_collect(ahead[i].station)
@@ -198,7 +203,7 @@ fn plan_view(records: Records, options: Options) -> PlanView {
     stop.failures_saved == saved and saved >= 0
   }
 
-  claim every i, stop in result.stops { keeps_its_promise(stop, ahead[i], options.collect) }
+  claim every i, stop in result.stops { keeps_its_promise(stop, ahead[i], allowance.collect) }
 
   claim any made: List<Choice> {
     made.size == ahead.size
@@ -207,7 +212,7 @@ fn plan_view(records: Records, options: Options) -> PlanView {
       })
       and loading.is_best_plan(
         cargo,
-        options,
+        allowance,
         ahead.map(each => each.stop),
         first_load - kept,
         made,
@@ -215,13 +220,13 @@ fn plan_view(records: Records, options: Options) -> PlanView {
   }
 
   route = records.ahead.map(each => each.stop)
-  loading.Night { depot, steps } = loading.plan(records.cargo, options, route)
+  loading.Night { depot, steps } = loading.plan(records.cargo, allowance, route)
   stops = List.filled_by(steps.size, i => stop_view(records.ahead[i], steps[i]))
   PlanView {
     morning: records.morning.view(),
     capacity: records.cargo.capacity,
     starting_load: records.cargo.working + records.cargo.broken,
-    depot: if options.depot is none { none } else { depot_view(records.unload, depot) },
+    depot: if allowance.depot is none { none } else { depot_view(records.unload, depot) },
     stops,
   }
 }
@@ -304,7 +309,7 @@ fn look_ahead(edit tx: Tx, station: Station, morning: Morning, quota: Quota) -> 
   }
 }
 
-fn read_records(edit tx: Tx, id: Int, wanted: Wanted, options: Options) -> Records {
+fn read_records(edit tx: Tx, id: Int, query: PlanQuery) -> Records {
   // They're of this van as it was read, and of the rest of its route in order.
   claim if succeeds {
     any vans.find(_, asked) returned van {
@@ -317,7 +322,7 @@ fn read_records(edit tx: Tx, id: Int, wanted: Wanted, options: Options) -> Recor
   claim if succeeds {
     any van_routes.station_ids(_, van_id) returned route {
       van_id == id
-        and rest_of_route(route, wanted.from) returns rest
+        and rest_of_route(route, query.from) returns rest
         and rest.size == result.ahead.size
         and every i, each in result.ahead {
           any stations.find(_, asked) returned found { asked == rest[i] and found == each.station }
@@ -327,8 +332,8 @@ fn read_records(edit tx: Tx, id: Int, wanted: Wanted, options: Options) -> Recor
 
   claim if succeeds {
     any history.morning(_, date) returned morning {
-      date == wanted.date
-        and every each in result.ahead { is_replayed_for(each, morning, options.collect) }
+      date == query.date
+        and every each in result.ahead { is_replayed_for(each, morning, query.collect) }
     }
   }
 
@@ -337,16 +342,16 @@ fn read_records(edit tx: Tx, id: Int, wanted: Wanted, options: Options) -> Recor
     every each in result.ahead { lists_its_broken(each) }
   }
 
-  claim if succeeds and options.depot is not none {
+  claim if succeeds and query.depot is not none {
     any bicycles.broken_aboard(_, van_id) returned numbers {
       van_id == id and result.unload == numbers.sorted()
     }
   }
 
   cargo = cargo_of(vans.find(edit tx, id))
-  morning = history.morning(edit tx, wanted.date)
+  morning = history.morning(edit tx, query.date)
   route = van_routes.station_ids(edit tx, id)
-  rest = rest_of_route(route, wanted.from)
+  rest = rest_of_route(route, query.from)
 
   var ahead = List<Ahead>()
   for station_id in rest {
@@ -355,10 +360,10 @@ fn read_records(edit tx: Tx, id: Int, wanted: Wanted, options: Options) -> Recor
     }
 
     station = stations.find(edit tx, station_id)
-    ahead.push(look_ahead(edit tx, station, morning, options.collect))
+    ahead.push(look_ahead(edit tx, station, morning, query.collect))
   }
 
-  unload: List<Int> = if options.depot is none {
+  unload: List<Int> = if query.depot is none {
     []
   } else {
     bicycles.broken_aboard(edit tx, id).sorted()
@@ -371,25 +376,26 @@ fn show_plan(
   by: SignedIn<Bearer>,
   request: http.Request,
   id: Int,
-  _: Only<(Wanted, Options)>,
-  wanted: Wanted,
-  options: Options,
+  _: Only<PlanQuery>,
+  query: PlanQuery,
 ) -> PlanView {
   // The driver gets the plan for what was read, with the options that were asked for.
   claim if succeeds {
-    any read_records(_, van_id, asked, given) returned records {
-      (van_id, asked, given) == (id, wanted, options)
-        and any plan_view(planned, used) returned view {
-          planned == records and used == options and result == view
-        }
+    any read_records(_, van_id, asked) returned records {
+      (van_id, asked) == (id, query) and any plan_view(planned, used) returned view {
+        planned == records
+          and (used.depot, used.collect) == (query.depot, query.collect)
+          and result == view
+      }
     }
   }
 
   // The search can take seconds, so it holds neither a connection nor this core.
   records = db.snapshot(tx => {
     access.check_token(edit tx, by)
-    read_records(edit tx, id, wanted, options)
+    read_records(edit tx, id, query)
   })
 
-  request.compute(() => plan_view(records, options))
+  allowance = Allowance { depot: query.depot, collect: query.collect }
+  request.compute(() => plan_view(records, allowance))
 }
