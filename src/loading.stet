@@ -5,14 +5,18 @@
 // this searches for the plan that leaves the fewest failures on the whole route. On the way it may
 // borrow a station's bicycles or docks, so long as its replay shows that it doesn't miss them.
 
-pub type Capacity = Int where 1 <= it <= 200
+const max_capacity = 200
+const max_quota = 20
+pub const max_stops = 200
+
+pub type Capacity = Int where 1 <= it <= max_capacity
 
 // Broken bicycles take up space, and stay aboard until the van is at the depot.
 pub data Cargo { capacity: Capacity, working: Size, broken: Size }
   where working + broken <= capacity
 
 pub type Spare = Int where it >= 0
-pub type Quota = Int where 0 <= it <= 20
+pub type Quota = Int where 0 <= it <= max_quota
 
 // What the van may do besides moving bicycles between stations. With `depot`, it begins at the
 // depot, which can spare that many working bicycles. It may `collect` that many broken ones over
@@ -128,10 +132,12 @@ pub spec fn is_best_plan(
 
 // ## The search
 
-// The largest search compares 1.6 billion costs, so each is one number. A collected bicycle
-// outweighs all the moving that a route can have, and a failure outweighs all of both.
-const collected_weight = 50_000
-const failure_weight = 21 * collected_weight
+// The largest search compares 1.6 billion costs, so each is one number, in which moving a bicycle
+// adds 1. A route moves at most a full load at the depot and another at each stop. A collected
+// bicycle outweighs all of that, and a failure outweighs that and a whole quota of those.
+const most_moving = (1 + max_stops) * max_capacity
+const collected_weight = most_moving + 1
+const failure_weight = (max_quota + 1) * collected_weight
 
 spec fn cost_of(stops: [Stop], choices: [Choice]) -> Int {
   failures_of(stops, choices) * failure_weight
@@ -141,10 +147,10 @@ spec fn cost_of(stops: [Stop], choices: [Choice]) -> Int {
 
 proof fn totals_are_bounded(stops: [Stop], choices: [Choice], aboard: Int, space: Int, quota: Int) {
   require is_possible(stops, choices, aboard, space, quota)
-    and 0 <= aboard <= space <= 200
+    and 0 <= aboard <= space <= max_capacity
     and quota >= 0
   claim 0 <= collected_by(choices) <= quota
-  claim 0 <= moving_of(stops, choices) <= 200 * stops.size
+  claim 0 <= moving_of(stops, choices) <= max_capacity * stops.size
 
   if stops.size > 0 {
     (after, collect) = (aboard + stops[0].available - choices[0].level, choices[0].collect)
@@ -340,12 +346,17 @@ fn cost_from(working: Size, aboard: Size, plans: [Plan]) -> Int {
   (aboard - working).abs() + plans[aboard].cost
 }
 
+// The broken bicycles that are aboard as the van sets out. The depot takes them all.
+fn broken_left_aboard(cargo: Cargo, allowance: Allowance) -> Size {
+  if allowance.depot is none { cargo.broken } else { 0 }
+}
+
 // The working bicycles to set out with, and the choice at each stop.
 fn search(cargo: Cargo, allowance: Allowance, stops: [Stop]) -> (Size, List<Choice>) {
-  require stops.size <= 200
+  require stops.size <= max_stops
   claim is_best_plan(cargo, allowance, stops, result.0, result.1)
 
-  space = if allowance.depot is none { cargo.capacity - cargo.broken } else { cargo.capacity }
+  space = cargo.capacity - broken_left_aboard(cargo, allowance)
   plans = best_plans(stops, space, allowance.collect)[0]
   aboard = if allowance.depot is some(spare) {
     best_start(cargo.working, spare, plans)
@@ -428,7 +439,7 @@ pub fn plan(cargo: Cargo, allowance: Allowance, stops: [Stop]) -> Night {
   }
 
   (aboard, choices) = search(cargo, allowance, stops)
-  broken = if allowance.depot is none { cargo.broken } else { 0 }
+  broken = broken_left_aboard(cargo, allowance)
 
   var steps = List<Step>(), load = aboard + broken
   depot = step_taking(aboard - cargo.working, 0, load)

@@ -7,6 +7,7 @@ import server/db { Tx }
 import server/http { SignedIn }
 import server/verbs { Verbs }
 import ./access { Bearer, Planner }
+import ./loading { max_stops }
 import ./stations
 import ./vans
 
@@ -15,7 +16,7 @@ pub fn add_routes(edit router: http.Router<Bearer>) {
   router.change("PUT /vans/:id/route", set_route)
 }
 
-type StationIds = List<Int> where it.size <= 200
+type StationIds = List<Int> where it.size <= max_stops
 data Route is Json { station_ids: StationIds }
 data Stop is Row { station_id: Int, van_id: Int, position: Int }
 
