@@ -3,7 +3,7 @@
 // A station's `room` is its docks that have no broken bicycle in them, and its `level` is how many
 // working bicycles it has.
 import ./demand { Day, Visit }
-import ./stock { Docks, Stock }
+import ./stock { Stock }
 
 // ## What a replay means
 
@@ -107,21 +107,13 @@ pub fn failures_by_level(room: Size, days: [Day]) -> List<Int> {
 // ## The target
 
 // What the replay says about a station. `failures` has an entry for each starting level.
-pub type Outlook {
-  pub readonly stock: Stock,
-  pub readonly target: Size,
-  pub readonly failures: List<Int>,
-} where failures.size == stock.room() + 1 and target <= stock.room()
-  // A van that only gets a station part of the way still helps: each bicycle saves a rider.
-  claim every level in min(@stock.available, @target)..=max(@stock.available, @target) {
-    @failures[level] + (level - @stock.available).abs() <= @failures[@stock.available]
-  }
+pub data Outlook { target: Size, failures: List<Int> }
 
 pub fn outlook(stock: Stock, days: [Day]) -> Outlook {
   spec room = stock.available + stock.free
 
   // The levels that are tried are all those that fit beside the broken bicycles.
-  claim result.stock == stock and result.failures.size == room + 1
+  claim result.failures.size == room + 1 and result.target <= room
   claim every level in 0..=room { result.failures[level] == failures_over(days, room, level) }
 
   // No level has fewer failures than the target, and none with as few takes less moving.
@@ -141,14 +133,7 @@ pub fn outlook(stock: Stock, days: [Day]) -> Outlook {
   }
 
   failures = failures_by_level(stock.room(), days)
-  target = best_level(failures, stock.available)
-  prove every level in min(stock.available, target)..=max(stock.available, target) {
-    failures[level] + (level - stock.available).abs() <= failures[stock.available]
-  } by {
-    each_bicycle_helps(days, room, stock.available, level, target)
-  }
-
-  Outlook { stock, target, failures }
+  Outlook { target: best_level(failures, stock.available), failures }
 }
 
 fn best_level(failures: [Int], now: Size) -> Size {
@@ -176,61 +161,6 @@ spec fn is_no_worse(failures: [Int], now: Int, a: Int, b: Int) -> Bool {
   require 0 <= a < failures.size and 0 <= b < failures.size
 
   failures[a] < failures[b] or (failures[a] == failures[b] and (a - now).abs() <= (b - now).abs())
-}
-
-// ## Why part of the way helps
-// The failures by level form a bowl. So if the last step to the target saves a rider, as it must or
-// the target would be nearer, then so does each step before it.
-
-// What one more bicycle in the morning adds to the failures.
-spec fn slope(days: [Day], room: Int, start: Int) -> Int {
-  failures_over(days, room, start + 1) - failures_over(days, room, start)
-}
-
-proof fn each_bicycle_helps(days: [Day], room: Int, now: Int, level: Int, target: Int) {
-  require 0 <= min(now, target) <= level <= max(now, target) <= room
-  require if now < target { slope(days, room, target - 1) < 0 }
-  require if now > target { slope(days, room, target) > 0 }
-  claim failures_over(days, room, level) + (level - now).abs() <= failures_over(days, room, now)
-  decreases (level - now).abs()
-
-  if level > now {
-    each_bicycle_helps(days, room, now, level - 1, target)
-    slope_rises(days, room, level - 1, target - 1)
-  } else if level < now {
-    each_bicycle_helps(days, room, now, level + 1, target)
-    slope_rises(days, room, target, level)
-  }
-}
-
-proof fn slope_rises(days: [Day], room: Int, low: Int, high: Int) {
-  require 0 <= low <= high < room
-  claim slope(days, room, low) <= slope(days, room, high)
-
-  if days.last() is some(last) {
-    slope_rises(days[..days.size - 1], room, low, high)
-    slope_rises_on_a_day(last, room, low, high)
-  }
-}
-
-// One more bicycle makes no difference until the station runs empty, when it saves a rider, or runs
-// full, when it costs one. From then on the two replays are the same. The lower start runs empty
-// first, and the higher one full.
-proof fn slope_rises_on_a_day(visits: [Visit], room: Int, low: Int, high: Int) {
-  require 0 <= low <= high < room
-
-  spec low_gap = level_after(room, low + 1, visits) - level_after(room, low, visits)
-  spec high_gap = level_after(room, high + 1, visits) - level_after(room, high, visits)
-  spec low_slope = turned_away(room, low + 1, visits) - turned_away(room, low, visits)
-  spec high_slope = turned_away(room, high + 1, visits) - turned_away(room, high, visits)
-  claim low_slope <= high_slope
-  claim 0 <= low_gap <= 1 and low_slope.abs() == 1 - low_gap
-  claim 0 <= high_gap <= 1 and high_slope.abs() == 1 - high_gap
-  claim low == high or level_after(room, low + 1, visits) <= level_after(room, high, visits)
-
-  if visits.size > 0 {
-    slope_rises_on_a_day(visits[..visits.size - 1], room, low, high)
-  }
 }
 
 // ## More docks

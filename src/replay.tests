@@ -24,7 +24,7 @@ test "among levels that are equally good, the nearest wins" {
 test "broken bicycles leave fewer levels, and less room for returns" {
   expect outlook(stock.fill(6, 3, 0), [[brings(3)]]).target == 3
   expect outlook(stock.fill(6, 3, 2), [[brings(3)]])
-    == Outlook { stock: stock.fill(6, 3, 2), target: 1, failures: [0, 0, 1, 2, 3] }
+    == Outlook { target: 1, failures: [0, 0, 1, 2, 3] }
   expect outlook(stock.fill(2, 0, 2), [[takes(1), brings(1)]]).failures == [2]
 }
 
