@@ -23,6 +23,7 @@ import ./stations
 import ./surveys
 import ./targets
 import ./turns
+import ./van_moves
 import ./van_routes
 import ./vans
 
@@ -38,6 +39,7 @@ fn add_routes(edit router: http.Router<Bearer>) {
   rides.add_routes(edit router)
   bicycles.add_routes(edit router)
   vans.add_routes(edit router)
+  van_moves.add_routes(edit router)
   surveys.add_routes(edit router)
   calendar.add_routes(edit router)
   targets.add_routes(edit router)

@@ -23,6 +23,16 @@ pub data Movement is Row {
   van_id: Int?,      // none for a ride
 }
 
+// The station and the van where it leaves its bicycle. One that's being ridden, or is at a depot,
+// has neither.
+pub fn Movement.place(self) -> (Int?, Int?) {
+  match @kind {
+    :departure => (none, none)
+    :ride_end | :drop_off => (@station_id, none)
+    :pickup => (none, @van_id)
+  }
+}
+
 pub data Recorded is Json { recorded: Int, repeats: Int }
 
 // How far a reporter's clock may be ahead of the server's.
