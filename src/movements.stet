@@ -61,22 +61,35 @@ pub fn record(edit tx: Tx, ledger: Ledger, movements: [Movement]) -> Recorded {
 
   _ = tx.insert_all(ledger.bicycles, numbers.map(number => NewBicycle { number }), "do nothing")
   recorded = tx.insert_all(ledger.movements, in_order, "do nothing")
+  update_places(edit tx, ledger, numbers)
+  Recorded { recorded, repeats: movements.size - recorded }
+}
 
-  // Between movements at the same instant, the lowest case wins, and then the higher id.
+const docks_it: Sql = "movement.docked_at is not null"
+const is_pickup_at_depot: Sql = "movement.kind = 'pickup' and movement.station_id is null"
+const is_drop_off_at_depot: Sql = "movement.kind = 'drop_off' and movement.station_id is null"
+const is_pickup_at_station: Sql = "movement.kind = 'pickup' and movement.station_id is not null"
+
+// Puts each bicycle where its latest movement leaves it.
+//
+// A driver may enter a night's work with one time, so movements at the same instant are taken for
+// the steps of one journey, and the furthest along wins. From the last step back, those are one
+// that docks the bicycle, a pickup at the depot, a drop-off at the depot, a pickup at a station and
+// a departure. Any other tie goes to the higher id, so that it never matters which was sent first.
+//
+// The database checks each place by a rule of its own, so a new order needs a migration too.
+fn update_places(edit tx: Tx, ledger: Ledger, numbers: [Int]) {
   tx.execute("""
     update {ledger.bicycles} set (station_id, van_id) = (
       select movement.docked_at, movement.loaded_on
       from {access.movements()} where movement.bicycle = bicycle.number
       order by movement.at desc,
-        case when movement.docked_at is not null then 1
-          when movement.kind = 'pickup' and movement.station_id is null then 2
-          when movement.kind = 'drop_off' then 3
-          when movement.kind = 'pickup' then 4
-          else 5 end,
+        ({docks_it}) desc,
+        ({is_pickup_at_depot}) desc,
+        ({is_drop_off_at_depot}) desc,
+        ({is_pickup_at_station}) desc,
         movement.docked_at desc, movement.loaded_on desc
       limit 1)
     where number = any({numbers})
     """)
-
-  Recorded { recorded, repeats: movements.size - recorded }
 }
