@@ -8,8 +8,8 @@ import server/http { Created, Staff }
 import server/row
 import server/verbs { Verbs }
 import ./access { Bearer, Planner, Role }
-import ./database { Paging }
-import ./options { Only }
+import ./names { Name }
+import ./options { Only, Paging }
 
 pub fn add_routes(edit router: http.Router<Bearer>) {
   router.read("GET /accounts", list_accounts)
@@ -25,8 +25,6 @@ data Account is Json, Row { id: Int, name: Text, role: Role }
 fn list_accounts(planner: Staff<Bearer>, _: Only<Paging>, paging: Paging) -> Page<Account> {
   db.page<Account>(access.accounts(planner), "id", paging.page())
 }
-
-type Name = Text where 1 <= it.char_count() <= 100
 
 data NewAccount is Json { name: Name, role: Role }
 data Added is Json, Row { id: Int }

@@ -7,9 +7,8 @@ import server/http { SignedIn }
 import server/row
 import server/verbs { Verbs }
 import ./access { Bearer, Mechanic }
-import ./database { Paging }
 import ./movements { BicycleNumber }
-import ./options { Only }
+import ./options { Only, Paging }
 
 pub fn add_routes(edit router: http.Router<Bearer>) {
   router.read("GET /bicycles", list_bicycles)

@@ -2,7 +2,6 @@
 import server/db
 import server/db_rules
 import server/idempotency_sql
-import server/owned
 
 pub type Migrations {}
 
@@ -182,6 +181,3 @@ pub Migrations is db.Schema {
     ),
   ]
 }
-
-// Reads a list's `after` and `limit` from the query string.
-pub type Paging = owned.Wanted<100>

@@ -1,5 +1,4 @@
-// The library ignores a name in a query that no input has, and takes an empty value for none. That
-// would answer a mistyped option as if it weren't there.
+// The options in a request's query.
 import error
 import url
 import server/http
@@ -24,12 +23,16 @@ every record of Any is Options {
   }
 }
 
-// The library keeps the fields of a list's `Paging` private.
+// Reads a list's `after` and `limit` from the query string.
+pub type Paging = owned.Wanted<100>
+
+// The library keeps its fields private.
 owned.Wanted<most> is Options {
   fn names() -> List<Text> { ["after", "limit"] }
 }
 
-// A handler's input that refuses a query with anything but T's options, or with an empty one.
+// A handler's input that refuses a query with anything but T's options, or with an empty one. The
+// library would ignore the first, and take the second for none, as if it weren't there.
 pub type Only<T> {}
 
 pub Only<T: Options> is http.Input {

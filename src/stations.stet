@@ -7,8 +7,8 @@ import server/http { Created, SignedIn }
 import server/row_ids { Id }
 import server/verbs { Verbs }
 import ./access { Bearer, Planner, Stations }
-import ./database { Paging }
-import ./options { Only }
+import ./names { Name }
+import ./options { Only, Paging }
 import ./stock { Docks, Stock }
 
 pub fn add_routes(edit router: http.Router<Bearer>) {
@@ -17,8 +17,6 @@ pub fn add_routes(edit router: http.Router<Bearer>) {
   router.change("POST /stations", add_station)
   router.change("PATCH /stations/:id", change_station)
 }
-
-pub type Name = Text where 1 <= it.char_count() <= 100
 
 // A station, with counts of the bicycles that were last reported there.
 pub data Station is Row { id: Int, name: Name, docks: Docks, working: Size, broken: Size }

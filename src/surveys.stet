@@ -5,10 +5,9 @@ import server/db { Page, Tx }
 import server/http { MaybeStaff, Staff }
 import server/verbs { Verbs }
 import ./access { Bearer, Surveyor }
-import ./database { Paging }
 import ./demand { People, Wanted }
 import ./movements
-import ./options { Only }
+import ./options { Only, Paging }
 import ./stations
 
 pub fn add_routes(edit router: http.Router<Bearer>) {

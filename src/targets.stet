@@ -4,10 +4,9 @@ import time { Date }
 import server/db { Tx }
 import server/http { SignedIn }
 import ./access { Bearer }
-import ./database { Paging }
 import ./demand { Day }
 import ./history { Morning, MorningView }
-import ./options { Only }
+import ./options { Only, Paging }
 import ./replay
 import ./stations { Station }
 import ./turns

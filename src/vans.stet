@@ -7,10 +7,9 @@ import server/http { Created, SignedIn }
 import server/row_ids { Id }
 import server/verbs { Verbs }
 import ./access { Bearer, Planner, Vans }
-import ./database { Paging }
 import ./loading { Capacity }
-import ./options { Only }
-import ./stations { Name }
+import ./names { Name }
+import ./options { Only, Paging }
 
 pub fn add_routes(edit router: http.Router<Bearer>) {
   router.query("GET /vans", list_vans)
