@@ -6,7 +6,8 @@ from concurrent.futures import ThreadPoolExecutor
 from datetime import timedelta
 from http.client import HTTPConnection
 
-from city import BATCH, NOW, PORTS, TOKEN, call, start, wait_until_up
+from clock import NOW
+from servers import BATCH, PORTS, TOKEN, call, running
 
 DOCKS = 8
 
@@ -91,19 +92,12 @@ def check_busy_token():
 
 
 def main():
-    servers = [start(port) for port in PORTS]
-    try:
-        for copy in range(len(servers)):
-            wait_until_up(copy)
+    with running(copies=2):
         call("POST", "/stations", {"name": "Quay", "docks": 10})
         call("POST", "/vans", {"name": "Blue", "capacity": 10})
         check_held_writes(pause=1)
         check_held_writes(pause=4)  # The library signs a caller in again after 3 s.
         check_busy_token()
-    finally:
-        for server in servers:
-            server.terminate()
-            server.wait()
 
 
 if __name__ == "__main__":

@@ -8,7 +8,9 @@ import time
 from concurrent.futures import ThreadPoolExecutor
 from datetime import timedelta
 
-from city import CAPACITY, COMPARABLE, NOW, PORTS, STATIONS, City, call, start, start_of, wait_until_up
+from clock import COMPARABLE, NOW, start_of
+from model import City
+from servers import CAPACITY, STATIONS, call, running
 
 WORKING, BROKEN = 200, 20
 
@@ -32,9 +34,7 @@ def build(city):
 
 
 def main():
-    server = start(PORTS[0])
-    try:
-        wait_until_up(0)
+    with running(copies=1):
         city = City()
         van, route = build(city)
         elsewhere = call("POST", "/stations", {"name": "Elsewhere", "docks": 5})["id"]
@@ -65,9 +65,6 @@ def main():
         # A report that waited for a search would take about as long as a plan does.
         print(f"The plan took {alone:.2f} s, and the slowest of {len(waits)} reports {max(waits):.3f} s.")
         assert max(waits) < max(alone / 2, 1)
-    finally:
-        server.terminate()
-        server.wait()
 
 
 if __name__ == "__main__":
