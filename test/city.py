@@ -115,7 +115,7 @@ def check_stock(city):
         docks, (available, room) = city.docks[found["id"]], city.stock(found["id"])
         assert (found["available"], found["broken"]) == (available, docks - room), found
         assert found["free_docks"] == room - available, found
-        assert found["excess"] == max(len(city.docked(found["id"])) - docks, 0), found
+        assert found["excess"] == city.excess(found["id"]), found
 
     for found in every_item("/vans"):
         aboard = city.aboard(found["id"])
@@ -126,62 +126,77 @@ def check_targets(city):
     targets = {}
     for found in every_item("/targets"):
         station = found["station_id"]
-        available = city.stock(station)[0]
-        curve = city.curve(station, COMPARABLE)
-        best = min(range(len(curve)), key=lambda level: (curve[level], abs(level - available)))
-        assert found["failures_by_level"] == curve, found
-        assert (found["available"], found["target"]) == (available, best), found
+        target = targets[station] = city.target(station)
+        assert found["failures_by_level"] == target.curve, found
+        assert (found["available"], found["target"]) == (city.stock(station)[0], target.level), found
         assert found["riders"] == city.riders(station), found
         assert found["days_left_out"] == city.left_out(station, COMPARABLE), found
-        targets[station] = best, curve
     assert targets.keys() == city.docks.keys()
     return targets
+
+
+def read_plan(van, first_stop, spare, quota):
+    """Both copies have to give the same one."""
+    path = f"/vans/{van}/plan?from={first_stop}"
+    path += (f"&depot={spare}" if spare is not None else "") + (f"&collect={quota}" if quota else "")
+    plan = call("GET", path, copy=1)
+    assert plan == call("GET", path)
+    return plan
+
+
+def level_left(stop):
+    return stop["available"] - stop["pick_up"] + stop["drop_off"]
+
+
+def check_stops(city, night, plan):
+    """Each stop shows its station as it is, and asks of it only what the rules allow."""
+    assert [stop["station_id"] for stop in plan["stops"]] == [stop.station for stop in night.stops]
+    for stop, (station, available, riders, target, curves) in zip(plan["stops"], night.stops):
+        collect, left = len(stop["collect"]), level_left(stop)
+        assert (stop["available"], stop["target"], stop["excess"]) == (available, target, city.excess(station)), stop
+        assert riders > 0 or stop["pick_up"] == stop["drop_off"] == 0, stop
+        assert stop["collect"] == city.collectable(station)[:collect], stop
+        assert 0 <= left <= city.stock(station)[1] + collect, stop
+        assert stop["failures_saved"] == curves[0][available] - curves[collect][left] >= 0, stop
+        assert stop["days_left_out"] == city.left_out(station, COMPARABLE), stop
+
+
+def check_loads(night, plan):
+    """Follows the van's load through the depot and each stop."""
+    working, broken, depot = night.working, len(night.broken), plan["depot"]
+    assert (plan["capacity"], plan["starting_load"]) == (night.capacity, working + broken)
+    assert (depot is None) == (night.spare is None)
+    if depot:
+        assert depot["unload"] == night.broken, depot
+        working, broken = working + depot["pick_up"] - depot["drop_off"], 0
+        assert depot["pick_up"] <= night.spare and 0 <= depot["load"] == working <= night.capacity, depot
+
+    for stop in plan["stops"]:
+        working, broken = working + stop["pick_up"] - stop["drop_off"], broken + len(stop["collect"])
+        assert working >= 0 and stop["load"] == working + broken <= night.capacity, stop
+
+
+def cost_of(night, plan):
+    """In the terms of `least_cost`."""
+    stops, depot = plan["stops"], plan["depot"] or {"pick_up": 0, "drop_off": 0}
+    refused = sum(known.curves[len(stop["collect"])][level_left(stop)] for stop, known in zip(stops, night.stops))
+    collected = sum(len(stop["collect"]) for stop in stops)
+    moved = sum(step["pick_up"] + step["drop_off"] for step in [depot, *stops])
+    return refused, -collected, moved, depot["pick_up"]
 
 
 def check_plan(city, targets, van, capacity, route, spare=None, quota=0):
     """Returns the plan, and how many more failures it leaves than the targets would."""
     call("PATCH", f"/vans/{van}", {"capacity": capacity})
-    path = f"/vans/{van}/plan?from={route[0]}"
-    path += (f"&depot={spare}" if spare is not None else "") + (f"&collect={quota}" if quota else "")
-    plan = call("GET", path, copy=1)
-    assert plan == call("GET", path)
-    working, broken = len(city.aboard(van) - city.broken), len(city.aboard(van) & city.broken)
-    assert (plan["capacity"], plan["starting_load"]) == (capacity, working + broken)
-    assert [stop["station_id"] for stop in plan["stops"]] == route
+    plan = read_plan(van, route[0], spare, quota)
+    night = city.night(targets, van, capacity, route, spare, quota)
 
-    expected = []
-    for station in route:
-        freed = range(1, len(city.collectable(station)[:quota]) + 1)
-        curves = [targets[station][1], *(city.curve(station, COMPARABLE, docks) for docks in freed)]
-        expected.append((city.stock(station)[0], city.riders(station), curves))
-    least = least_cost(expected, working, capacity - (broken if spare is None else 0), spare, quota)
-
-    refused = collected = moved = loaded = 0
-    depot = plan["depot"]
-    assert (depot is None) == (spare is None)
-    if depot:
-        assert depot["unload"] == sorted(city.aboard(van) & city.broken), depot
-        working, broken = working + depot["pick_up"] - depot["drop_off"], 0
-        assert depot["pick_up"] <= spare and 0 <= depot["load"] == working <= capacity, depot
-        moved, loaded = depot["pick_up"] + depot["drop_off"], depot["pick_up"]
-
-    for stop, (available, riders, curves) in zip(plan["stops"], expected):
-        station, collect = stop["station_id"], len(stop["collect"])
-        left = available - stop["pick_up"] + stop["drop_off"]
-        working, collected = working + available - left, collected + collect
-        assert (stop["available"], stop["target"]) == (available, targets[station][0]), stop
-        assert stop["excess"] == max(len(city.docked(station)) - city.docks[station], 0), stop
-        assert riders > 0 or stop["pick_up"] == stop["drop_off"] == 0, stop
-        assert stop["collect"] == city.collectable(station)[:collect], stop
-        assert working >= 0 and stop["load"] == working + broken + collected <= capacity, stop
-        assert 0 <= left <= city.stock(station)[1] + collect, stop
-        assert stop["failures_saved"] == curves[0][available] - curves[collect][left] >= 0, stop
-        assert stop["days_left_out"] == city.left_out(station, COMPARABLE), stop
-        refused += curves[collect][left]
-        moved += stop["pick_up"] + stop["drop_off"]
-    assert (refused, -collected, moved, loaded) == least
+    check_stops(city, night, plan)
+    check_loads(night, plan)
+    cost = cost_of(night, plan)
+    assert cost == least_cost(night)
     assert sum(stop["failures_saved"] for stop in plan["stops"]) > 0
-    return plan, refused - sum(min(targets[station][1]) for station in route)
+    return plan, cost[0] - sum(min(targets[station].curve) for station in route)
 
 
 def drive(city, van, plan):

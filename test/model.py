@@ -1,5 +1,5 @@
 """A slow, plain model of the service, written from SPEC.md and README.md. It never calls the server."""
-from collections import defaultdict
+from collections import defaultdict, namedtuple
 
 from clock import COMPARABLE, day_of
 
@@ -7,6 +7,16 @@ MAX_ENTRIES = 10_000
 
 # Among a bicycle's reports at one instant, the first of these wins, and then the higher id.
 TIES = ["docked", "pickup at the depot", "drop-off at the depot", "pickup at a station", "departure"]
+
+
+# `curve` has the failures at each starting level.
+Target = namedtuple("Target", "level curve")
+
+# `curves` has one for each number of broken bicycles that may be collected, from none.
+Stop = namedtuple("Stop", "station available riders target curves")
+
+# What a plan starts from. `working` and `broken` are aboard. With no `spare`, it isn't at the depot.
+Night = namedtuple("Night", "capacity working broken spare quota stops")
 
 
 def failures(days, room, start_level):
@@ -65,11 +75,11 @@ class City:
         room = max(self.docks[station] + extra_docks - len(here & self.broken), 0)
         return min(len(here - self.broken), room), room
 
-    def has_excess(self, station):
-        return len(self.docked(station)) > self.docks[station]
+    def excess(self, station):
+        return max(len(self.docked(station)) - self.docks[station], 0)
 
     def collectable(self, station):
-        return [] if self.has_excess(station) else sorted(self.docked(station) & self.broken)
+        return [] if self.excess(station) else sorted(self.docked(station) & self.broken)
 
     def entries(self, station, date):
         return len(self.rides[station, date]) + len(self.counts[station, date])
@@ -93,16 +103,32 @@ class City:
         days, room = self.replayed(station, dates), self.stock(station, extra_docks)[1]
         return [failures(days, room, level) for level in range(room + 1)]
 
+    def target(self, station):
+        available, curve = self.stock(station)[0], self.curve(station, COMPARABLE)
+        return Target(min(range(len(curve)), key=lambda level: (curve[level], abs(level - available))), curve)
 
-def least_cost(stops, working, space, spare, quota):
+    def night(self, targets, van, capacity, route, spare, quota):
+        """`targets` has each station's, since they're slow to work out again."""
+        def stop(station):
+            freed = range(1, len(self.collectable(station)[:quota]) + 1)
+            curves = [targets[station].curve, *(self.curve(station, COMPARABLE, docks) for docks in freed)]
+            return Stop(station, self.stock(station)[0], self.riders(station), targets[station].level, curves)
+
+        working, broken = len(self.aboard(van) - self.broken), sorted(self.aboard(van) & self.broken)
+        return Night(capacity, working, broken, spare, quota, [stop(station) for station in route])
+
+
+def least_cost(night):
     """The fewest failures, then the most collected, the least moving and the least from the depot.
 
     The server searches backward from the last stop. This drives forward, and keeps the cheapest way
-    to leave each stop with each load. A stop has a curve for each number that it may give up.
+    to leave each stop with each load.
     """
+    capacity, working, broken, spare, quota, stops = night
+    space = capacity - (len(broken) if spare is None else 0)
     starts = [working] if spare is None else range(min(working + spare, space) + 1)
     costs = {(load, 0): (0, abs(load - working), max(load - working, 0)) for load in starts}
-    for available, riders, curves in stops:
+    for _, available, riders, _, curves in stops:
         harmless = [
             (collect, available - level, left)
             for collect, curve in enumerate(curves)
