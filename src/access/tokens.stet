@@ -33,9 +33,9 @@ fn hold_token(edit tx: Tx, by: SignedIn<Bearer>) {
 // Ends an account's token, and gives it the one with this hash, if any. It first waits for the
 // writes that hold the old one, and makes any more wait. It's 404 if there's no such account.
 pub fn set_token(edit tx: Tx, planner: Planner, account_id: Int, hash: [u8; 32]?) {
-  _ = tx.one<Text>("""
-    select pg_advisory_xact_lock(hashtextextended({lock_name}))::text
-    from {accounts_for(planner)} where id = {account_id}
+  _ = tx.one<Int>("""
+    select 1 from (select {account_id}::bigint as id) account,
+      pg_advisory_xact_lock(hashtextextended({lock_name}))
     """)
   tx.must_change("update {accounts_for(planner)} set token_hash = {hash} where id = {account_id}")
 }
