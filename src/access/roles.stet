@@ -62,6 +62,7 @@ pub Mechanic is verbs.Caller<Bearer> {
     claim succeeds
       == ((by.role == Int(Role.mechanic) or by.role == Int(Role.planner))
         and hold_token never failed)
+    claim if succeeds { hold_token returned _ }
 
     if not may_act_as(by.role, [:mechanic]) { fail error.forbidden() }
     hold_token(edit tx, by)
@@ -80,6 +81,7 @@ pub Crew is verbs.Caller<Bearer> {
           or by.role == Int(Role.mechanic)
           or by.role == Int(Role.planner))
         and hold_token never failed)
+    claim if succeeds { hold_token returned _ }
 
     if not may_act_as(by.role, [:driver, :mechanic]) { fail error.forbidden() }
     hold_token(edit tx, by)
@@ -95,6 +97,7 @@ pub Surveyor is verbs.Caller<Bearer> {
     claim succeeds
       == ((by.role == Int(Role.surveyor) or by.role == Int(Role.planner))
         and hold_token never failed)
+    claim if succeeds { hold_token returned _ }
     claim if succeeds { by.id.account_id == result.account_id }
 
     if not may_act_as(by.role, [:surveyor]) { fail error.forbidden() }
