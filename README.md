@@ -169,11 +169,11 @@ gets 401, on any copy and however early it began. That includes a replay that's 
 turn. A read that's already under way may finish.
 
 ## Deploying it
-`stet build` writes the program to tmp/main. Give it an empty Postgres database in `DATABASE_URL`,
-and the city's zone in `CITY_TIME_ZONE`. It creates its own tables, and several copies may share
-them. `ADMIN_TOKEN` signs in the first planner, and only changing it ends that token. The server
-listens on 127.0.0.1:8080, unless `HOST` and `PORT` say otherwise, and `HOSTS` lists the names that it
-answers to.
+`stet release --scripts` writes the program to out/, and `stet build` writes a trial one to tmp/main.
+Give it an empty Postgres database in `DATABASE_URL`, and the city's zone in `CITY_TIME_ZONE`. It
+creates its own tables, and several copies may share them. `ADMIN_TOKEN` signs in the first planner,
+and only changing it ends that token. The server listens on 127.0.0.1:8080, unless `HOST` and `PORT`
+say otherwise, and `HOSTS` lists the names that it answers to.
 
 When you upgrade from a build whose van moves have no `outranked`, stop its copies first. They'd
 still save requests with ended tokens, and settle ties between reports in another order. Such a build
@@ -261,11 +261,12 @@ Each of these is proved of one part of the code. That requests use that part is 
 - **Dock advice.** Each comparison is between the best starting level now and the best after the
   docks are added, beside the same broken bicycles. A station's saving is never negative or more than
   its failures. The ranking puts the largest saving first, then goes by id, and drops no station.
-- **Roles.** The check for a dock admits exactly docks and planners, and doesn't look at the token
-  again. A second step does that before a dock's reports are saved, and goes on just when the token
-  is held. The checks for a mechanic, a surveyor and a van's crew (drivers and mechanics) each admit
-  exactly those roles and planners, and only once the token is held. A planner's write holds it too.
-  No other role ranks as high as a planner.
+- **Roles.** The checks for a dock, a mechanic, a surveyor and a van's crew (drivers and mechanics)
+  each let through just those roles and planners. No other role ranks as high as a planner.
+- **Holding a token.** A write *holds* its token by looking it up again, and locking it until the
+  write is saved. The checks for a mechanic, a surveyor, a crew and a planner's write admit nobody
+  until that step has succeeded. The check for a dock goes by role alone, and a later step gives it
+  the right to save rides on the same condition.
 
 ### Checked by the database
 The database checks these at run time, whoever writes, and the tests send it writes that break them.
